@@ -1,0 +1,18 @@
+# Notes
+
+## Open questions about the spec
+- **May a player pass?** The spec says "stepping one on or off each turn", so no. A player whose
+  last clerk is riding has to step him off, even on the wrong floor.
+- **Whose desks are they?** Nobody's: the first clerk to arrive the right way up takes one.
+- **Does crossing the top again turn a clerk back?** Yes. Passing under the bottom does nothing.
+- **What is a small building?** One whose search fits in the solver's memory, which the user can
+  raise. Beyond that the solver says that it doesn't know, and never guesses.
+
+## Rules that must always hold
+1. No clerk is ever lost: each is on a real landing, in a cabin or at a real desk of his own.
+2. Only crossing the top flips a clerk, and it always does.
+3. A cabin holds two, and a third squeezing in ejects the earliest rider onto that floor.
+4. Every game ends, with a winner, and nobody is left without a move before then.
+5. When the solver says who wins, it's right.
+6. OOPS means that a won game was thrown away, and it comes with a legal line that wins.
+7. The same seed plays the same match, and the replay shows the game that was played.
