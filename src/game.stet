@@ -1,0 +1,212 @@
+// The rules. A turn has two halves: the player steps one clerk on or off, and then the whole loop
+// of cabins advances by one stop.
+import ./building { Building, Floor, Plan, max_team_size, max_turns }
+
+pub table Team | title: Str {
+  pink         | "Pink"
+  cyan         | "Cyan"
+}
+
+pub fn Team.rival(self) -> Team {
+  if self is :pink { :cyan } else { :pink }
+}
+
+// Pink's clerks have the even numbers, and Cyan's have the odd ones.
+pub const max_clerks = 2 * max_team_size
+pub type ClerkId = u8 where it < max_clerks
+
+pub fn team_of(id: ClerkId) -> Team {
+  if id % 2 == 0 { :pink } else { :cyan }
+}
+
+// Each floor has one cabin in each shaft.
+pub type Shaft = up | down
+pub type Place = landing | desk | cabin(Shaft)
+
+pub data Clerk {
+  floor: Floor,
+  place: Place,
+  is_upside_down: Bool = false,
+  is_second: Bool = false,  // he shares a cabin with someone who got in before him
+}
+
+pub fn Clerk.rides(self, floor: Floor, shaft: Shaft) -> Bool {
+  @floor == floor and @place == :cabin(shaft)
+}
+
+fn Clerk.shares_cabin_with(self, other: Clerk) -> Bool {
+  @place is :cabin(_) and @place == other.place and @floor == other.floor
+}
+
+fn Clerk.sits_at(self, floor: Floor, is_on_ceiling: Bool) -> Bool {
+  @place is :desk and @floor == floor and @is_upside_down == is_on_ceiling
+}
+
+// Returns the clerk as he is after the loop has advanced.
+fn Clerk.carried(self, top: Floor) -> Clerk {
+  match @place {
+    :landing | :desk => self
+    :cabin(:up) if @floor >= top => Clerk {
+      ..self,
+      place: :cabin(:down),
+      is_upside_down: not @is_upside_down,
+    }
+    :cabin(:up) => Clerk { ..self, floor: @floor + 1 }
+    :cabin(:down) if @floor == 0 => Clerk { ..self, place: :cabin(:up) }
+    :cabin(:down) => Clerk { ..self, floor: @floor - 1 }
+  }
+}
+
+// The clerks, by number. It's an array so that the solver can copy a game without allocating. In a
+// smaller office, the spare entries stay on the ground floor's landing and take no part.
+pub type Roster = [Clerk; max_clerks]
+
+pub type Step = on(Shaft) | off
+pub data Move { clerk: ClerkId, step: Step }
+
+pub table Foul | message: Str {
+  game_over    | "the game is already over"
+  absent       | "that clerk doesn't work in this building"
+  out_of_turn  | "it's the other player's turn"
+  seated       | "that clerk is already at a desk"
+  riding       | "that clerk is already in a cabin"
+  not_riding   | "that clerk isn't in a cabin"
+}
+
+type Turns = u8 where it <= max_turns
+
+pub type Game {
+  pub readonly building: Building,
+  pub readonly roster: Roster,
+  pub readonly turn: Turns,   // how many moves have been made
+  pub readonly leader: Team,  // who would win if the game stopped now
+}
+
+pub fn Game.new(plan: Plan) -> Game {
+  var roster = [Clerk { floor: 0, place: :landing }; max_clerks]
+  for rank in 0..Int(plan.building.team_size) {
+    roster[2 * rank].floor = plan.pink_starts[rank]
+    roster[2 * rank + 1].floor = plan.cyan_starts[rank]
+  }
+
+  // Pink moves first, so Cyan wins if nobody ever sits down.
+  Game { building: plan.building, roster, turn: 0, leader: :cyan }
+}
+
+pub fn Game.clerk_count(self) -> u8 { 2 * @building.team_size }
+
+pub fn Game.mover(self) -> Team {
+  if @turn % 2 == 0 { :pink } else { :cyan }
+}
+
+pub fn Game.turns_left(self) -> Int { Int(@building.closing) - @turn }
+pub fn Game.seated(self, team: Team) -> Int { count_seated(@roster, team) }
+
+pub fn Game.is_over(self) -> Bool {
+  @turns_left() <= 0 or max(@seated(:pink), @seated(:cyan)) >= @building.team_size
+}
+
+pub fn Game.winner(self) -> Team? {
+  if @is_over() { @leader } else { none }
+}
+
+// Returns why the move is against the rules, or none if it's legal.
+pub fn Game.foul(self, move: Move) -> Foul? {
+  if @is_over() { return :game_over }
+  if move.clerk >= @clerk_count() { return :absent }
+  if team_of(move.clerk) != @mover() { return :out_of_turn }
+  match (@roster[move.clerk].place, move.step) {
+    (:desk, _) => :seated
+    (:cabin(_), :on(_)) => :riding
+    (:landing, :off) => :not_riding
+    (:cabin(_), :off) | (:landing, :on(_)) => none
+  }
+}
+
+pub fn Game.allows(self, move: Move) -> Bool { @foul(move) is none }
+
+// Lists the legal moves. Steps off come first, since a search that tries them first ends sooner.
+pub fn Game.moves(self) -> List<Move> {
+  var moves = List<Move>()
+  if @is_over() { return moves }
+  for clerk in 0..@clerk_count() {
+    if team_of(clerk) != @mover() { continue }
+    match @roster[clerk].place {
+      :cabin(_) => moves.insert(0, Move { clerk, step: :off })
+      :landing => {
+        moves.push(Move { clerk, step: :on(:up) })
+        moves.push(Move { clerk, step: :on(:down) })
+      }
+      :desk => {}
+    }
+  }
+
+  moves
+}
+
+// Returns the rider whom the move squeezes out, if it's a step into a full cabin.
+pub fn Game.ejected_by(self, move: Move) -> ClerkId? {
+  :on(shaft) = move.step else return none
+  floor = @roster[move.clerk].floor
+  if not @roster.any(clerk => clerk.rides(floor, shaft) and clerk.is_second) { return none }
+  ClerkId(try @roster.find_where(clerk => clerk.rides(floor, shaft) and not clerk.is_second))
+}
+
+// Returns the clerks halfway through a turn: after the step, but before the loop advances.
+pub fn Game.after_step(self, move: Move) -> Roster {
+  require @allows(move)
+
+  :on(shaft) = move.step else return leave(@building, @roster, move.clerk)
+  roster = if @ejected_by(move) is some(rider) { leave(@building, @roster, rider) } else { @roster }
+  board(roster, move.clerk, shaft)
+}
+
+// Returns the game after a whole turn.
+pub fn Game.after(self, move: Move) -> Game {
+  require @allows(move)
+
+  roster = advance(@after_step(move), @building.top)
+
+  // Drawing level isn't enough to take the lead, so a tie goes to whoever got there first.
+  challenger = @leader.rival()
+  overtakes = count_seated(roster, challenger) > count_seated(roster, @leader)
+  leader = if overtakes { challenger } else { @leader }
+  Game { building: @building, roster, turn: @turn + 1, leader }
+}
+
+fn count_seated(roster: Roster, team: Team) -> Int {
+  var count = 0
+  for id, clerk in roster {
+    if clerk.place is :desk and team_of(ClerkId(id)) == team { count += 1 }
+  }
+
+  count
+}
+
+// Puts a rider out on his floor, where he sits down if there's a free desk that's his way up.
+fn leave(building: Building, roster: Roster, id: ClerkId) -> Roster {
+  rider = roster[id]
+  finds_desk = building.has_desk(rider.floor, rider.is_upside_down)
+    and not roster.any(clerk => clerk.sits_at(rider.floor, rider.is_upside_down))
+
+  var next = roster
+  for i, clerk in roster {
+    if clerk.shares_cabin_with(rider) { next[i].is_second = false }
+  }
+
+  next[id].place = if finds_desk { :desk } else { :landing }
+  next
+}
+
+fn board(roster: Roster, id: ClerkId, shaft: Shaft) -> Roster {
+  var next = roster
+  next[id].place = :cabin(shaft)
+  next[id].is_second = roster.any(clerk => clerk.rides(roster[id].floor, shaft))
+  next
+}
+
+fn advance(roster: Roster, top: Floor) -> Roster {
+  var next = roster
+  for i, clerk in roster { next[i] = clerk.carried(top) }
+  next
+}
