@@ -30,7 +30,11 @@ pub type Plan {
   pub readonly building: Building,
   pub readonly pink_starts: List<Floor>,
   pub readonly cyan_starts: List<Floor>,
-} where pink_starts.size == building.team_size and cyan_starts.size == building.team_size
+}
+  where pink_starts.size == building.team_size
+    and cyan_starts.size == building.team_size
+    and pink_starts.all(floor => floor <= building.top)
+    and cyan_starts.all(floor => floor <= building.top)
 
 pub table PlanError | message: Str {
   floor_count       | "a plan needs 2 to 9 floors, with a / between them"

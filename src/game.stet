@@ -81,6 +81,42 @@ pub type Game {
   pub readonly turn: Turns,   // how many moves have been made
   pub readonly leader: Team,  // who would win if the game stopped now
 }
+  claim is_housed(@building, @roster)
+  claim is_queued(@roster)
+  claim @turn <= @building.closing
+  claim @seated(@leader) >= @seated(@leader.rival())
+
+// Every clerk is on a floor that exists, and each who is seated has a real desk to himself.
+spec fn is_housed(building: Building, roster: Roster) -> Bool {
+  every i in 0..max_clerks {
+    clerk = roster[i]
+    clerk.floor <= building.top
+      and if clerk.place is :desk {
+        building.has_desk(clerk.floor, clerk.is_upside_down) and every j in 0..max_clerks {
+          j == i or not roster[j].sits_at(clerk.floor, clerk.is_upside_down)
+        }
+      }
+  }
+}
+
+// Of two riders in a cabin exactly one is second, and nobody is second on his own.
+spec fn is_queued(roster: Roster) -> Bool {
+  every i in 0..max_clerks {
+    (if roster[i].is_second { has_company(roster, i) }) and every j in 0..max_clerks {
+      if j != i and roster[i].shares_cabin_with(roster[j]) {
+        roster[i].is_second != roster[j].is_second
+      }
+    }
+  }
+}
+
+spec fn has_company(roster: Roster, i: Int) -> Bool {
+  any j in 0..max_clerks { j != i and roster[i].shares_cabin_with(roster[j]) }
+}
+
+pub proof fn a_cabin_holds_two(game: Game, floor: Floor, shaft: Shaft) {
+  claim game.roster.count(clerk => clerk.rides(floor, shaft)) <= 2
+}
 
 pub fn Game.new(plan: Plan) -> Game {
   var roster = [Clerk { floor: 0, place: :landing }; max_clerks]
@@ -127,9 +163,17 @@ pub fn Game.allows(self, move: Move) -> Bool { @foul(move) is none }
 
 // Lists the legal moves. Steps off come first, since a search that tries them first ends sooner.
 pub fn Game.moves(self) -> List<Move> {
+  claim every move: Move { result.has(move) == @allows(move) }
+  claim result.is_empty() == @is_over()
+
   var moves = List<Move>()
   if @is_over() { return moves }
   for clerk in 0..@clerk_count() {
+    invariant every move: Move { moves.has(move) == (move.clerk < clerk and @allows(move)) }
+    invariant if moves.is_empty() {
+      every id in 0..clerk { team_of(id) != @mover() or @roster[id].place is :desk }
+    }
+
     if team_of(clerk) != @mover() { continue }
     match @roster[clerk].place {
       :cabin(_) => moves.insert(0, Move { clerk, step: :off })
@@ -165,6 +209,26 @@ pub fn Game.after_step(self, move: Move) -> Roster {
 pub fn Game.after(self, move: Move) -> Game {
   require @allows(move)
 
+  // Every move brings closing time nearer, so every game ends.
+  claim result.building == @building and result.turn == @turn + 1
+
+  // The top of the down shaft is where a cabin arrives once it has crossed.
+  claim every i in 0..max_clerks {
+    (result.roster[i].is_upside_down != @roster[i].is_upside_down)
+      == result.roster[i].rides(@building.top, :down)
+  }
+
+  claim every i in 0..max_clerks { obeys(self, move, i, result.roster[i]) }
+
+  // Whoever has just got in is the later of two riders, and nobody else loses his place.
+  claim if move.step is :on(_) {
+    result.roster[move.clerk].is_second == has_company(result.roster, move.clerk)
+  }
+
+  claim every i in 0..max_clerks {
+    if i != move.clerk and result.roster[i].is_second { @roster[i].is_second }
+  }
+
   roster = advance(@after_step(move), @building.top)
 
   // Drawing level isn't enough to take the lead, so a tie goes to whoever got there first.
@@ -172,6 +236,34 @@ pub fn Game.after(self, move: Move) -> Game {
   overtakes = count_seated(roster, challenger) > count_seated(roster, @leader)
   leader = if overtakes { challenger } else { @leader }
   Game { building: @building, roster, turn: @turn + 1, leader }
+}
+
+// Says where a turn has to leave clerk i.
+spec fn obeys(game: Game, move: Move, i: Int, now: Clerk) -> Bool {
+  was = game.roster[i]
+  if i == move.clerk and move.step is :on(shaft) {
+    return is_one_stop_on(game, was.floor, shaft, now)
+  }
+
+  :cabin(shaft) = was.place else return now == was
+  is_squeezed = move.step == :on(shaft)
+    and game.roster[move.clerk].floor == was.floor
+    and has_company(game.roster, i)
+    and not was.is_second
+  if i != move.clerk and not is_squeezed { return is_one_stop_on(game, was.floor, shaft, now) }
+
+  finds_desk = game.building.has_desk(was.floor, was.is_upside_down)
+    and every other in game.roster { not other.sits_at(was.floor, was.is_upside_down) }
+  now.floor == was.floor and now.place == if finds_desk { :desk } else { :landing }
+}
+
+spec fn is_one_stop_on(game: Game, floor: Floor, shaft: Shaft, now: Clerk) -> Bool {
+  match shaft {
+    :up if floor == game.building.top => now.floor == floor and now.place == :cabin(:down)
+    :up => now.floor == floor + 1 and now.place == :cabin(:up)
+    :down if floor == 0 => now.floor == floor and now.place == :cabin(:up)
+    :down => now.floor == floor - 1 and now.place == :cabin(:down)
+  }
 }
 
 fn count_seated(roster: Roster, team: Team) -> Int {
