@@ -1,12 +1,70 @@
 // The command line. This is the only module that reads or writes anything.
 import cli
-import ./building { Office }
+import io
+import system
+import ./building { Closing, Office, Plan }
+import ./commentary
+import ./game { Game }
+import ./history { History }
+import ./notation
 
 // Clerks Over the Top: a board game about a lift that turns clerks upside down.
-type Command =
-  | buildings  // list the built-in floor plans
+data Options {
+  building: Office?,  // a built-in floor plan (headquarters if you don't choose)
+  plan: Text?,        // your own floor plan, from the ground up, such as pc/_/^
+  closing: Closing?,  // stop the game after this many turns
+  command: Command,
+} where building is none or plan is none, "choose --building or --plan, not both"
 
-Command is cli.Cli
+type Command =
+  | play(moves: List<Text>, Play)  // play written moves, such as abe-up wes-down abe-off
+  | buildings                      // list the built-in floor plans
+
+data Play {
+  file: cli.FileOrDash?,  // read moves from a file, before any on the command line
+}
+
+Options is cli.Cli {
+  building as "-b --building", plan as "--plan PLAN", command as "COMMAND"
+}
+
+Play is cli.Cli { file as "-f --file FILE" }
+
+const closing_for_own_plan: Closing = 32
+
+// Why a run has to stop. Exit code 1 is for a bad move, 2 for any other bad input, and 3 for output
+// that couldn't be written.
+data Stop { exit_code: u8, message: Text }
+
+fn opening(options: Options) -> Game {
+  office = options.building else Office.headquarters
+  drawing = options.plan else office.drawing
+  usual_closing = if options.plan is none { office.closing } else { closing_for_own_plan }
+  plan = Plan.parse(drawing, options.closing else usual_closing) catch e {
+    fail Stop { exit_code: 2, message: "--plan: {e.message}" }
+  }
+
+  Game.new(plan)
+}
+
+fn read_game(start: Game, file: cli.FileOrDash?, moves: [Text]) -> History {
+  var text = ""
+  if file is some(source) {
+    bytes = io.reader_or_stdin(source.path()).read_all() catch e {
+      fail Stop { exit_code: 2, message: "{e}" }
+    }
+
+    text = bytes.utf8_lossy().trim_prefix("\u{feff}") + "\n"
+  }
+
+  notation.play_written(start, text + moves.join("\n")) catch e {
+    fail Stop { exit_code: 1, message: e.message() }
+  }
+}
+
+fn print_text(text: Str) {
+  for line in text.lines() { Console.print(line) }
+}
 
 fn list_buildings() {
   for office in Office.all {
@@ -14,10 +72,18 @@ fn list_buildings() {
   }
 }
 
-fn main() -> u8 {
-  command = cli.read<Command>("clerks") catch e { return cli.report(e) }
-  match command {
+fn run(options: Options) {
+  start = opening(options)
+  match options.command {
+    :play(moves, play) => print_text(commentary.transcript(read_game(start, play.file, moves)))
     :buildings => list_buildings()
+  }
+}
+
+fn main() -> u8 {
+  options = cli.read<Options>("clerks") catch e { return cli.report(e) }
+  run(options) catch stop {
+    return io.report(stop.exit_code, "clerks: {system.unquoted_line(stop.message)}")
   }
 
   0

@@ -1,5 +1,5 @@
 // These tests run the real main on a simulated machine.
-import server/scenarios { run_command }
+import server/scenarios { CommandResult, run_command, write_file }
 
 fn with_tool(scene: fn()) { scenarios.run(main, autostart: false, scene) }
 
@@ -7,5 +7,36 @@ test "buildings lists each plan as it would be typed" with scenarios {
   with_tool(() => {
     expect run_command("buildings").stdout.lines()[0]
       == "annex         --plan 'c/ppc^/_/_^' --closing 20"
+  })
+}
+
+test "play takes moves from the command line, a file or standard input" with scenarios {
+  with_tool(() => {
+    result = run_command("play --plan pc//_^ abe-up wes-up abe-off")
+    expect result.exit_code == 0 and result.stdout.contains("Pink wins 1-0.")
+    write_file("moves", "\u{feff}abe-up wes-up # no newline")
+    expect run_command("play --plan pc//_^ -f moves abe-off") == result
+    expect run_command("play --plan pc//_^ -f -", input: "abe-up wes-up abe-off") == result
+  })
+}
+
+test "--closing cuts a built-in game short" with scenarios {
+  with_tool(() => {
+    expect run_command("play -b annex --closing 1 abe-up").stdout.contains("Cyan wins 0-0")
+  })
+}
+
+test "a bad move exits with 1, and other bad input with 2" with scenarios {
+  with_tool(() => {
+    expect run_command("play abe-up bob-up") == CommandResult {
+      exit_code: 1,
+      stderr: "clerks: move 2, bob-up: it's the other player's turn\n",
+    }
+
+    expect run_command("play -f missing")
+      == CommandResult { exit_code: 2, stderr: "clerks: \"missing\": no such file or folder\n" }
+    for options in ["--plan pc", "--plan pc/_^ -b annex", "--closing 0", "--closing 97"] {
+      expect run_command("play {options}").exit_code == 2
+    }
   })
 }

@@ -1,0 +1,54 @@
+// Written moves, such as "abe-up wes-down abe-off".
+import ./game { ClerkId, Foul, Game, Move, Step }
+import ./history { History }
+
+// Pink's clerks are from the start of the alphabet, and Cyan's are from the end.
+const names: List<Text> = ["Abe", "Wes", "Bob", "Xan", "Cal", "Yul", "Dov", "Zed"]
+
+pub fn name_of(clerk: ClerkId) -> Text { names[clerk] }
+
+table step_word(step: Step) -> Str {
+  :on(:up)   => "up"
+  :on(:down) => "down"
+  :off       => "off"
+}
+
+pub fn write_move(move: Move) -> Text {
+  "{name_of(move.clerk).lower_ascii()}-{step_word(move.step)}"
+}
+
+pub fn write_moves(history: History) -> Text {
+  history.turns.map(turn => write_move(turn.move)).join(" ")
+}
+
+fn read_move(word: Str) -> Move? {
+  (name, rest) = word.cut('-')
+  action = try rest
+  clerk = try names.find_where(known => known.equals_no_case_ascii(name))
+  steps: List<Step> = [:on(:up), :on(:down), :off]
+  step = try steps.first_where(known => step_word(known).equals_no_case_ascii(action))
+  Move { clerk: ClerkId(clerk), step }
+}
+
+// The foul is none if the word isn't a move at all.
+pub data BadMove { number: Int, word: Text, foul: Foul? }
+
+pub fn BadMove.message(self) -> Text {
+  reason = @foul?.message else "expected a clerk and a step, as in abe-up, abe-down or abe-off"
+  "move {@number}, {@word}: {reason}"
+}
+
+// Plays moves that are separated by white space. A # begins a comment.
+pub fn play_written(start: Game, text: Str) -> History {
+  var history = History.new(start)
+  for line in text.lines() {
+    for word in line.cut('#').0.words() {
+      number = history.turns.size + 1
+      move = read_move(word) else fail BadMove { number, word, foul: none }
+      if history.now.foul(move) is some(foul) { fail BadMove { number, word, foul } }
+      history.play(move)
+    }
+  }
+
+  history
+}

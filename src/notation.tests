@@ -1,0 +1,23 @@
+import ./building { Office }
+
+fn annex() -> Game { Game.new(Office.annex.plan()) }
+
+test "a written move reads back the same" (move: Move) {
+  expect read_move(write_move(move)) == move
+}
+
+test "case, comments and blank lines are ignored" {
+  history = play_written(annex(), "# an opening\r\nAbe-UP\twes-down # bob-up\n\n abe-off")
+  expect write_moves(history) == "abe-up wes-down abe-off" and history.now.turn == 3
+  expect play_written(annex(), "").now == annex()
+}
+
+test "a word that isn't a move is refused" {
+  word = each("abe", "abe-", "-up", "ann-up", "abe-sideways", "abe-up-up", "é")
+  expect play_written(annex(), word) fails BadMove { number: 1, foul: none, .. }
+}
+
+test "an illegal move is refused with its number" {
+  expect play_written(annex(), "abe-up\nbob-up") fails BadMove { number: 2, foul: :out_of_turn, .. }
+  expect play_written(annex(), "cal-up") fails BadMove { number: 1, foul: :absent, .. }
+}
