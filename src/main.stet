@@ -7,20 +7,29 @@ import ./commentary
 import ./game { Game }
 import ./history { History }
 import ./notation
+import ./solver { Solver }
 
 // Clerks Over the Top: a board game about a lift that turns clerks upside down.
 data Options {
-  building: Office?,  // a built-in floor plan (headquarters if you don't choose)
-  plan: Text?,        // your own floor plan, from the ground up, such as pc/_/^
-  closing: Closing?,  // stop the game after this many turns
+  building: Office?,                // a built-in floor plan (headquarters if you don't choose)
+  plan: Text?,                      // your own floor plan, from the ground up, such as pc/_/^
+  closing: Closing?,                // stop the game after this many turns
+  positions: Capacity = 4_000_000,  // how many positions the solver may remember
   command: Command,
 } where building is none or plan is none, "choose --building or --plan, not both"
 
+type Capacity = Size where it >= 1
+
 type Command =
-  | play(moves: List<Text>, Play)  // play written moves, such as abe-up wes-down abe-off
-  | buildings                      // list the built-in floor plans
+  | play(moves: List<Text>, Play)    // play written moves, such as abe-up wes-down abe-off
+  | solve(moves: List<Text>, Solve)  // say who wins after these moves, and how
+  | buildings                        // list the built-in floor plans
 
 data Play {
+  file: cli.FileOrDash?,  // read moves from a file, before any on the command line
+}
+
+data Solve {
   file: cli.FileOrDash?,  // read moves from a file, before any on the command line
 }
 
@@ -29,11 +38,12 @@ Options is cli.Cli {
 }
 
 Play is cli.Cli { file as "-f --file FILE" }
+Solve is cli.Cli { file as "-f --file FILE" }
 
 const closing_for_own_plan: Closing = 32
 
-// Why a run has to stop. Exit code 1 is for a bad move, 2 for any other bad input, and 3 for output
-// that couldn't be written.
+// Why a run has to stop. Exit code 1 is for a bad move, 2 for any other bad input, 3 for output
+// that couldn't be written, and 4 for a position that's too large to solve.
 data Stop { exit_code: u8, message: Text }
 
 fn opening(options: Options) -> Game {
@@ -66,6 +76,16 @@ fn print_text(text: Str) {
   for line in text.lines() { Console.print(line) }
 }
 
+fn print_solution(game: Game, capacity: Capacity) {
+  var solver = Solver.new(capacity)
+  line = solver.best_line(game) catch _ {
+    fail Stop { exit_code: 4, message: "too large to solve with --positions {capacity}" }
+  }
+
+  Console.print("With perfect play from here:")
+  print_text(commentary.transcript(line))
+}
+
 fn list_buildings() {
   for office in Office.all {
     Console.print("{office.name.pad_end(14)}--plan '{office.drawing}' --closing {office.closing}")
@@ -76,6 +96,8 @@ fn run(options: Options) {
   start = opening(options)
   match options.command {
     :play(moves, play) => print_text(commentary.transcript(read_game(start, play.file, moves)))
+    :solve(moves, solve) =>
+      print_solution(read_game(start, solve.file, moves).now, options.positions)
     :buildings => list_buildings()
   }
 }

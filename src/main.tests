@@ -40,3 +40,15 @@ test "a bad move exits with 1, and other bad input with 2" with scenarios {
     }
   })
 }
+
+test "solve prints the best line, or admits that it can't" with scenarios {
+  with_tool(() => {
+    expect run_command("solve --plan pc//_^ abe-up wes-up").stdout.lines() == [
+      "With perfect play from here:",
+      " 3. Pink  abe-off   Abe steps off at the desk on 3.",
+      "Pink wins 1-0.",
+    ]
+    expect run_command("solve --positions 10")
+      == CommandResult { exit_code: 4, stderr: "clerks: too large to solve with --positions 10\n" }
+  })
+}
