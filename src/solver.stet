@@ -8,8 +8,73 @@ import ./building { max_turns }
 import ./game { Game, Move, Team }
 import ./history { History }
 
+// What it means to have a won game: the player to move can win, whatever the other one does.
+pub spec fn can_force_win(game: Game) -> Bool {
+  decreases game.turns_left()
+
+  if game.is_over() { return game.leader == game.mover() }
+  any move in game.moves() { not can_force_win(game.after(move)) }
+}
+
+// The player to move can be sure of at least this score.
+spec fn can_score(game: Game, target: Int) -> Bool {
+  decreases game.turns_left()
+
+  if game.is_over() { return final_score(game) >= target }
+  any move in game.moves() { not can_score(game.after(move), 1 - target) }
+}
+
 fn final_score(game: Game) -> Int {
   if game.leader == game.mover() { game.turns_left() + 1 } else { -game.turns_left() - 1 }
+}
+
+proof fn lower_is_easier(game: Game, low: Int, high: Int) {
+  require low <= high
+  claim if can_score(game, high) { can_score(game, low) }
+  decreases game.turns_left()
+
+  prove every move in game.moves() {
+    if can_score(game.after(move), 1 - low) { can_score(game.after(move), 1 - high) }
+  } by {
+    lower_is_easier(game.after(move), 1 - high, 1 - low)
+  }
+}
+
+proof fn score_is_limited(game: Game, target: Int) {
+  claim if target > game.turns_left() + 1 { not can_score(game, target) }
+  claim if target <= -game.turns_left() - 1 { can_score(game, target) }
+  claim if not game.is_over() and target > game.turns_left() { not can_score(game, target) }
+  claim if not game.is_over() and target <= -game.turns_left() { can_score(game, target) }
+  decreases game.turns_left()
+
+  prove every move in game.moves() {
+    (if target > game.turns_left() { can_score(game.after(move), 1 - target) })
+      and (if target <= -game.turns_left() { not can_score(game.after(move), 1 - target) })
+  } by {
+    score_is_limited(game.after(move), 1 - target)
+  }
+}
+
+// No game scores 0, so avoiding a loss is the same as winning.
+proof fn winning_is_scoring(game: Game) {
+  claim can_force_win(game) == can_score(game, 1) and can_force_win(game) == can_score(game, 0)
+  decreases game.turns_left()
+
+  prove every move in game.moves() {
+    next = game.after(move)
+    can_force_win(next) == can_score(next, 1) and can_force_win(next) == can_score(next, 0)
+  } by {
+    winning_is_scoring(game.after(move))
+  }
+}
+
+spec fn is_score(game: Game, score: Int) -> Bool {
+  can_score(game, score) and not can_score(game, score + 1)
+}
+
+// The player who can force a win. There are no draws, so it's always one of them.
+pub spec fn rightful_winner(game: Game) -> Team {
+  if can_force_win(game) { game.mover() } else { game.mover().rival() }
 }
 
 const max_score = max_turns + 1
@@ -19,6 +84,9 @@ type Target = Int where -max_score <= it <= max_score + 1
 data Bounds { reached: i8, missed: i8 }
 
 pub type Solver { known: Map<Game, Bounds>, pub readonly capacity: Size }
+  claim every game, bounds in @known {
+    can_score(game, bounds.reached) and not can_score(game, bounds.missed)
+  }
 
 pub data OutOfReach {}
 
@@ -26,17 +94,30 @@ pub data OutOfReach {}
 pub fn Solver.new(capacity: Size) -> Solver { Solver { known: Map(), capacity } }
 
 fn Solver.reaches(edit self, game: Game, target: Target) -> Bool {
+  claim if succeeds { result == can_score(game, target) }
+
   if game.is_over() { return final_score(game) >= target }
 
   // The game lasts at least one more turn, which limits the score either way.
   left = game.turns_left()
+  proof score_is_limited(game, target)
+  proof score_is_limited(game, -left)
+  proof score_is_limited(game, left + 1)
   if target > left { return false }
   if target <= -left { return true }
 
   var bounds = Bounds { reached: i8(-left), missed: i8(left + 1) }
   if @known.get(game) is some(earlier) {
-    if target <= earlier.reached { return true }
-    if target >= earlier.missed { return false }
+    if target <= earlier.reached {
+      proof lower_is_easier(game, target, earlier.reached)
+      return true
+    }
+
+    if target >= earlier.missed {
+      proof lower_is_easier(game, earlier.missed, target)
+      return false
+    }
+
     bounds = earlier
   }
 
@@ -48,7 +129,16 @@ fn Solver.reaches(edit self, game: Game, target: Target) -> Bool {
 }
 
 fn Solver.move_that_reaches(edit self, game: Game, target: Target) -> Move? {
-  for move in game.moves() {
+  claim if succeeds and result is some(move) {
+    game.allows(move) and not can_score(game.after(move), 1 - target)
+  }
+
+  claim if succeeds and not game.is_over() { (result is not none) == can_score(game, target) }
+
+  moves = game.moves()
+  for at, move in moves {
+    invariant every tried in moves[..at] { can_score(game.after(tried), 1 - target) }
+
     if not @reaches(game.after(move), 1 - target) { return move }
   }
 
@@ -57,7 +147,14 @@ fn Solver.move_that_reaches(edit self, game: Game, target: Target) -> Move? {
 
 // Looks for the quickest endings first, so the search goes no deeper than the game will.
 fn Solver.deepen(edit self, game: Game) -> Int {
-  for margin in reverse 2..=game.turns_left() + 1 {
+  claim if succeeds { is_score(game, result) and result != 0 }
+
+  proof winning_is_scoring(game)
+  proof score_is_limited(game, game.turns_left() + 2)
+  proof score_is_limited(game, -game.turns_left() - 1)
+  for margin in reverse 2..game.turns_left() + 2 {
+    invariant not can_score(game, margin) and can_score(game, 1 - margin)
+
     if @reaches(game, margin) { return margin }
     if not @reaches(game, 1 - margin) { return -margin }
   }
@@ -67,6 +164,8 @@ fn Solver.deepen(edit self, game: Game) -> Int {
 
 // If the memory fills up with positions from earlier questions, this starts again without them.
 fn Solver.score(edit self, game: Game) -> Int {
+  claim if succeeds { is_score(game, result) and result != 0 }
+
   loop {
     is_fresh = @known.is_empty()
     return @deepen(game) catch e {
@@ -77,11 +176,22 @@ fn Solver.score(edit self, game: Game) -> Int {
   }
 }
 
+proof fn sign_tells_winner(game: Game, score: Int) {
+  require is_score(game, score)
+  claim can_force_win(game) == (score > 0)
+
+  winning_is_scoring(game)
+  if score > 0 { lower_is_easier(game, 1, score) } else { lower_is_easier(game, score + 1, 1) }
+}
+
 // How a game ends if both sides play perfectly from here on.
 pub data Verdict { winner: Team, last_turn: Int }
 
 pub fn Solver.verdict(edit self, game: Game) -> Verdict {
+  claim if succeeds { result.winner == rightful_winner(game) }
+
   score = @score(game)
+  proof sign_tells_winner(game, score)
   Verdict {
     winner: if score > 0 { game.mover() } else { game.mover().rival() },
     last_turn: game.building.closing + 1 - score.abs(),
@@ -90,13 +200,34 @@ pub fn Solver.verdict(edit self, game: Game) -> Verdict {
 
 // Returns a move that wins soonest, or else holds out longest. It's none if the game is over.
 pub fn Solver.best_move(edit self, game: Game) -> Move? {
+  claim if succeeds { (result is none) == game.is_over() }
+  claim if succeeds and result is some(move) {
+    game.allows(move) and rightful_winner(game.after(move)) == rightful_winner(game)
+  }
+
   score = @score(game)
-  @move_that_reaches(game, score)
+  move = try @move_that_reaches(game, score)
+  proof sign_tells_winner(game, score)
+  proof winning_is_scoring(game.after(move))
+  prove if score > 0 { not can_force_win(game.after(move)) } by {
+    lower_is_easier(game.after(move), 1 - score, 0)
+  }
+
+  move
 }
 
 // Plays the rest of the game perfectly for both sides.
 pub fn Solver.best_line(edit self, start: Game) -> History {
+  claim if succeeds {
+    result.start == start and result.now.winner() == rightful_winner(start)
+  }
+
   var line = History.new(start)
-  while @best_move(line.now) is some(move) { line.play(move) }
+  while @best_move(line.now) is some(move) {
+    invariant line.start == start and rightful_winner(line.now) == rightful_winner(start)
+
+    line.play(move)
+  }
+
   line
 }
