@@ -3,6 +3,7 @@ import ./building { Floor }
 import ./game { Clerk, Game }
 import ./history { History, Turn }
 import ./notation { name_of }
+import ./review { Review }
 
 // Floors are numbered from 1 for people.
 pub fn floor_number(floor: Floor) -> Int { Int(floor) + 1 }
@@ -62,13 +63,38 @@ pub fn describe_result(game: Game) -> Text {
   "{winner.title} wins {won}-{lost}{how}."
 }
 
+fn transcript_line(turn: Turn) -> Text {
+  number = "{turn.before.turn + 1}".pad_start(2)
+  move = notation.write_move(turn.move).pad_end(8)
+  "{number}. {turn.before.mover().title}  {move}  {describe_turn(turn)}\n"
+}
+
 pub fn transcript(history: History) -> Text {
+  history.turns.map(transcript_line).join("") + "{describe_result(history.now)}\n"
+}
+
+// Says which moves the solver couldn't reach. They're always the first ones.
+pub fn describe_unjudged(review: Review) -> Text? {
+  count = review.judgments.count(judgment => judgment is :unknown)
+  if count == 0 { return none }
+  if count == 1 {
+    "Move 1 was too hard to judge."
+  } else {
+    "Moves 1-{count} were too hard to judge."
+  }
+}
+
+// A transcript that points out each blunder.
+pub fn reviewed_transcript(review: Review) -> Text {
   var text = ""
-  for turn in history.turns {
-    number = "{turn.before.turn + 1}".pad_start(2)
-    move = notation.write_move(turn.move).pad_end(8)
-    text.add("{number}. {turn.before.mover().title}  {move}  {describe_turn(turn)}\n")
+  for i, turn in review.history.turns {
+    text.add(transcript_line(turn))
+    if review.judgments[i] is :oops(line) {
+      text.add("    OOPS! {turn.before.mover().title} had a win: {notation.write_moves(line)}\n")
+    }
   }
 
-  text + "{describe_result(history.now)}\n"
+  text.add("{describe_result(review.history.now)}\n")
+  if describe_unjudged(review) is some(note) { text.add("{note}\n") }
+  text
 }

@@ -7,6 +7,7 @@ import ./commentary
 import ./game { Game }
 import ./history { History }
 import ./notation
+import ./review { Review }
 import ./solver { Solver }
 
 // Clerks Over the Top: a board game about a lift that turns clerks upside down.
@@ -76,6 +77,11 @@ fn print_text(text: Str) {
   for line in text.lines() { Console.print(line) }
 }
 
+fn present(take history: History, capacity: Capacity) {
+  review = Review.new(history, capacity)
+  print_text(commentary.reviewed_transcript(review))
+}
+
 fn print_solution(game: Game, capacity: Capacity) {
   var solver = Solver.new(capacity)
   line = solver.best_line(game) catch _ {
@@ -95,7 +101,7 @@ fn list_buildings() {
 fn run(options: Options) {
   start = opening(options)
   match options.command {
-    :play(moves, play) => print_text(commentary.transcript(read_game(start, play.file, moves)))
+    :play(moves, play) => present(read_game(start, play.file, moves), options.positions)
     :solve(moves, solve) =>
       print_solution(read_game(start, solve.file, moves).now, options.positions)
     :buildings => list_buildings()

@@ -52,3 +52,16 @@ test "solve prints the best line, or admits that it can't" with scenarios {
       == CommandResult { exit_code: 4, stderr: "clerks: too large to solve with --positions 10\n" }
   })
 }
+
+test "play points out a blunder, and says when it couldn't look for one" with scenarios {
+  with_tool(() => {
+    expect run_command("play --plan pc//_^ abe-down wes-up").stdout.lines() == [
+      " 1. Pink  abe-down  Abe steps on, going down.",
+      "    OOPS! Pink had a win: abe-up wes-up abe-off",
+      " 2. Cyan  wes-up    Wes steps on, going up.",
+      "Unfinished, with Pink to move.",
+    ]
+    expect run_command("play --positions 10 abe-down wes-up").stdout
+      .ends_with("Moves 1-2 were too hard to judge.\n")
+  })
+}

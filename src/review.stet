@@ -1,0 +1,56 @@
+// Goes over a game to find the moves that threw away a win.
+import ./game { Team }
+import ./history { History, Turn }
+import ./solver { Solver, can_force_win, rightful_winner }
+
+pub type Judgment =
+  | unknown        // the position was too large to solve
+  | stands(Team)   // this player had a won game before the move, and still has
+  | oops(History)  // the mover threw away a won game, which this line would have won
+
+// There's a judgment for each turn.
+pub type Review { pub readonly history: History, pub readonly judgments: List<Judgment> }
+  claim @judgments.size == @history.turns.size
+  claim every i in 0..@judgments.size { is_fair(@history.turns[i], @judgments[i]) }
+
+spec fn is_fair(turn: Turn, judgment: Judgment) -> Bool {
+  match judgment {
+    :unknown => true
+    :stands(team) => rightful_winner(turn.before) == team and rightful_winner(turn.after()) == team
+    :oops(line) => can_force_win(turn.before)
+      and can_force_win(turn.after())  // It's the rival's move now.
+      and line.start == turn.before
+      and line.now.winner() == turn.before.mover()
+  }
+}
+
+fn judge(edit solver: Solver, turn: Turn) -> Judgment {
+  claim if succeeds { result is not :unknown and is_fair(turn, result) }
+
+  winner_after = solver.verdict(turn.after()).winner
+  if winner_after == turn.before.mover() { return :stands(winner_after) }
+  if solver.verdict(turn.before).winner == winner_after { return :stands(winner_after) }
+  :oops(solver.best_line(turn.before))
+}
+
+// Works back from the end, where positions are smallest, as far as the solver can reach.
+pub fn Review.new(take history: History, capacity: Size) -> Review {
+  claim result.history == old history
+
+  var solver = Solver.new(capacity)
+  var judgments = List.filled(history.turns.size, Judgment.unknown)
+  for i, turn in reverse history.turns {
+    judgments[i] = judge(edit solver, turn) catch _ { break }
+  }
+
+  Review { history, judgments }
+}
+
+// Returns who has a won game after the turn, if that's known.
+pub fn Judgment.favorite(self, turn: Turn) -> Team? {
+  match self {
+    :unknown => none
+    :stands(team) => team
+    :oops(_) => turn.before.mover().rival()
+  }
+}
