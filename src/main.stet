@@ -7,8 +7,9 @@ import ./commentary
 import ./game { Game }
 import ./history { History }
 import ./notation
+import ./players { Player }
 import ./review { Review }
-import ./solver { Solver }
+import ./solver { Capacity, Solver }
 
 // Clerks Over the Top: a board game about a lift that turns clerks upside down.
 data Options {
@@ -19,15 +20,20 @@ data Options {
   command: Command,
 } where building is none or plan is none, "choose --building or --plan, not both"
 
-type Capacity = Size where it >= 1
-
 type Command =
   | play(moves: List<Text>, Play)    // play written moves, such as abe-up wes-down abe-off
+  | seeded(Match)                    // have the computer play both sides
   | solve(moves: List<Text>, Solve)  // say who wins after these moves, and how
   | buildings                        // list the built-in floor plans
 
 data Play {
   file: cli.FileOrDash?,  // read moves from a file, before any on the command line
+}
+
+data Match {
+  seed: u64,              // the same seed plays the same match
+  pink: Player = :clerk,  // a boss never slips, a clerk sometimes does, and an intern always does
+  cyan: Player = :clerk,  // the same, for the player who moves second
 }
 
 data Solve {
@@ -39,6 +45,8 @@ Options is cli.Cli {
 }
 
 Play is cli.Cli { file as "-f --file FILE" }
+Command is cli.Cli { seeded as "match" }
+Match is cli.Cli { pink as "--pink", cyan as "--cyan" }
 Solve is cli.Cli { file as "-f --file FILE" }
 
 const closing_for_own_plan: Closing = 32
@@ -102,6 +110,10 @@ fn run(options: Options) {
   start = opening(options)
   match options.command {
     :play(moves, play) => present(read_game(start, play.file, moves), options.positions)
+    :seeded(setup) => {
+      history = players.play_match(start, setup.pink, setup.cyan, setup.seed, options.positions)
+      present(history, options.positions)
+    }
     :solve(moves, solve) =>
       print_solution(read_game(start, solve.file, moves).now, options.positions)
     :buildings => list_buildings()

@@ -65,3 +65,12 @@ test "play points out a blunder, and says when it couldn't look for one" with sc
       .ends_with("Moves 1-2 were too hard to judge.\n")
   })
 }
+
+test "a match's moves give the same transcript when they're played as written" with scenarios {
+  with_tool(() => {
+    result = run_command("match -b annex --seed 3 --cyan intern")
+    numbered = result.stdout.lines().filter(line => line.bytes[2] == '.')
+    moves = numbered.map(line => line[10..18].trim()).join(" ")
+    expect result.exit_code == 0 and run_command("play -b annex {moves}") == result
+  })
+}

@@ -1,7 +1,7 @@
 // Goes over a game to find the moves that threw away a win.
 import ./game { Team }
 import ./history { History, Turn }
-import ./solver { Solver, can_force_win, rightful_winner }
+import ./solver { Capacity, Solver, can_force_win, rightful_winner }
 
 pub type Judgment =
   | unknown        // the position was too large to solve
@@ -34,7 +34,7 @@ fn judge(edit solver: Solver, turn: Turn) -> Judgment {
 }
 
 // Works back from the end, where positions are smallest, as far as the solver can reach.
-pub fn Review.new(take history: History, capacity: Size) -> Review {
+pub fn Review.new(take history: History, capacity: Capacity) -> Review {
   claim result.history == old history
 
   var solver = Solver.new(capacity)

@@ -3,7 +3,7 @@ import ./building { Office, Plan }
 import ./game { Game }
 import ./notation
 
-fn reviewed(drawing: Str, moves: Str, capacity: Size = 100_000) -> Review {
+fn reviewed(drawing: Str, moves: Str, capacity: Capacity = 100_000) -> Review {
   Review.new(notation.play_written(Game.new(Plan.parse(drawing, 12)), moves), capacity)
 }
 

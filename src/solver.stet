@@ -83,15 +83,17 @@ type Target = Int where -max_score <= it <= max_score + 1
 // What earlier searches have shown about a position's score.
 data Bounds { reached: i8, missed: i8 }
 
-pub type Solver { known: Map<Game, Bounds>, pub readonly capacity: Size }
+// The number of positions that a solver may remember.
+pub type Capacity = Int where it >= 1
+
+pub type Solver { known: Map<Game, Bounds>, pub readonly capacity: Capacity }
   claim every game, bounds in @known {
     can_score(game, bounds.reached) and not can_score(game, bounds.missed)
   }
 
 pub data OutOfReach {}
 
-// The capacity is the number of positions that it may remember.
-pub fn Solver.new(capacity: Size) -> Solver { Solver { known: Map(), capacity } }
+pub fn Solver.new(capacity: Capacity) -> Solver { Solver { known: Map(), capacity } }
 
 fn Solver.reaches(edit self, game: Game, target: Target) -> Bool {
   claim if succeeds { result == can_score(game, target) }

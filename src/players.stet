@@ -1,0 +1,79 @@
+// Computer players, and seeded matches between them.
+import random
+import ./game { Game, Move }
+import ./history { History }
+import ./solver { Capacity, Solver }
+
+// A slip is a move that's picked at random.
+pub table Player | slip_percent: Int {
+  boss           | 0
+  clerk          | 30
+  intern         | 100
+}
+
+const playouts_per_move = 200
+
+pub fn play_match(
+  start: Game,
+  pink: Player,
+  cyan: Player,
+  seed: u64,
+  capacity: Capacity,
+) -> History {
+  claim result.start == start and result.now.is_over()
+
+  var history = History.new(start), rng = random.new(seed), solver = Solver.new(capacity)
+  while not history.now.is_over() {
+    invariant history.start == start
+
+    game = history.now
+    player = if game.mover() is :pink { pink } else { cyan }
+    slips = rng.below(100) < player.slip_percent
+    move = if slips {
+      any_move(game, edit rng)
+    } else {
+      (solver.best_move(game) else panic("the game isn't over")) catch _ {
+        // A large building would fill the whole memory again at every turn, so from now on the
+        // players only take a quick look.
+        solver = Solver.new(capacity.ceil_div(20))
+        hunch(game, edit rng)
+      }
+    }
+
+    history.play(move)
+  }
+
+  history
+}
+
+fn any_move(game: Game, edit rng: random.Rng) -> Move {
+  rng.choice(game.moves()) else panic("the game isn't over")
+}
+
+// For positions that the solver can't reach: picks the move that wins most often when the rest of
+// the game is played in a hurry.
+fn hunch(game: Game, edit rng: random.Rng) -> Move {
+  moves = game.moves()
+  var wins = List.filled(moves.size, 0)
+  for i, move in moves {
+    for _ in 0..playouts_per_move {
+      if hurry_to_end(game.after(move), edit rng).winner() == game.mover() { wins[i] += 1 }
+    }
+  }
+
+  moves[wins.find_max_by(count => count) else panic("the game isn't over")]
+}
+
+// Both sides seat a clerk whenever they can, and otherwise move at random.
+fn hurry_to_end(start: Game, edit rng: random.Rng) -> Game {
+  var game = start
+  while not game.is_over() {
+    mover = game.mover()
+    moves = game.moves()
+    seating = moves.first_where(move => game.after(move).seated(mover) > game.seated(mover))
+    move = if seating is some(found) { found } else { any_move(game, edit rng) }
+    game = game.after(move)
+  }
+
+  game
+}
