@@ -8,6 +8,7 @@ import ./game { Game }
 import ./history { History }
 import ./notation
 import ./players { Player }
+import ./replay/replay
 import ./review { Review }
 import ./solver { Capacity, Solver }
 
@@ -28,12 +29,14 @@ type Command =
 
 data Play {
   file: cli.FileOrDash?,  // read moves from a file, before any on the command line
+  out: cli.File?,         // where to save the replay (replay.svg if you don't say)
 }
 
 data Match {
   seed: u64,              // the same seed plays the same match
   pink: Player = :clerk,  // a boss never slips, a clerk sometimes does, and an intern always does
   cyan: Player = :clerk,  // the same, for the player who moves second
+  out: cli.File?,         // where to save the replay (replay.svg if you don't say)
 }
 
 data Solve {
@@ -44,9 +47,9 @@ Options is cli.Cli {
   building as "-b --building", plan as "--plan PLAN", command as "COMMAND"
 }
 
-Play is cli.Cli { file as "-f --file FILE" }
+Play is cli.Cli { file as "-f --file FILE", out as "-o --out FILE" }
 Command is cli.Cli { seeded as "match" }
-Match is cli.Cli { pink as "--pink", cyan as "--cyan" }
+Match is cli.Cli { pink as "--pink", cyan as "--cyan", out as "-o --out FILE" }
 Solve is cli.Cli { file as "-f --file FILE" }
 
 const closing_for_own_plan: Closing = 32
@@ -85,8 +88,24 @@ fn print_text(text: Str) {
   for line in text.lines() { Console.print(line) }
 }
 
-fn present(take history: History, capacity: Capacity) {
+fn replay_path(out: cli.File?) -> Path {
+  if out is some(file) { file.path() } else { "replay.svg" }
+}
+
+fn refuse_to_overwrite(moves: Path, out: Path) {
+  is_same = io.is_same_file(moves, out) catch e { fail Stop { exit_code: 2, message: "{e}" } }
+  if is_same {
+    fail Stop { exit_code: 2, message: "the replay would overwrite the file of moves" }
+  }
+}
+
+// Saves the replay before it prints, so that a closed pipe can't lose it.
+fn present(take history: History, capacity: Capacity, out: Path) {
   review = Review.new(history, capacity)
+  io.save_or_print(out, add => add(replay.svg(review))) catch e {
+    fail Stop { exit_code: 3, message: "{e}" }
+  }
+
   print_text(commentary.reviewed_transcript(review))
 }
 
@@ -109,10 +128,15 @@ fn list_buildings() {
 fn run(options: Options) {
   start = opening(options)
   match options.command {
-    :play(moves, play) => present(read_game(start, play.file, moves), options.positions)
+    :play(moves, play) => {
+      out = replay_path(play.out)
+      history = read_game(start, play.file, moves)
+      if play.file?.path() is some(source) { refuse_to_overwrite(source, out) }
+      present(history, options.positions, out)
+    }
     :seeded(setup) => {
       history = players.play_match(start, setup.pink, setup.cyan, setup.seed, options.positions)
-      present(history, options.positions)
+      present(history, options.positions, replay_path(setup.out))
     }
     :solve(moves, solve) =>
       print_solution(read_game(start, solve.file, moves).now, options.positions)

@@ -1,5 +1,5 @@
 // These tests run the real main on a simulated machine.
-import server/scenarios { CommandResult, run_command, write_file }
+import server/scenarios { CommandResult, read_file, run_command, write_file }
 
 fn with_tool(scene: fn()) { scenarios.run(main, autostart: false, scene) }
 
@@ -72,5 +72,18 @@ test "a match's moves give the same transcript when they're played as written" w
     numbered = result.stdout.lines().filter(line => line.bytes[2] == '.')
     moves = numbered.map(line => line[10..18].trim()).join(" ")
     expect result.exit_code == 0 and run_command("play -b annex {moves}") == result
+  })
+}
+
+test "the replay goes to replay.svg, or where --out says, but never over the moves" with scenarios {
+  with_tool(() => {
+    write_file("moves", "abe-up")
+    expect run_command("play -b annex -f moves").exit_code == 0
+    expect run_command("play -b annex -f moves -o other.svg").exit_code == 0
+    expect read_file("replay.svg") is some(svg) and svg.starts_with("<svg ")
+    expect read_file("other.svg") == read_file("replay.svg")
+    expect run_command("play -b annex -f moves -o ./moves").exit_code == 2
+    expect read_file("moves") == "abe-up"
+    expect run_command("play -b annex -o missing/replay.svg").exit_code == 3
   })
 }

@@ -101,7 +101,7 @@ fn Acting.ride(edit self, span: Span, turn: Turn) {
   :cabin(shaft) = clerk.place else return
   stop = Stop { floor: clerk.floor, shaft }
   offset = layout.rider_offset(game, stop, clerk.is_second)
-  @position.follow(span.from, span.to, fraction => stop.travel(game.building, offset, fraction))
+  stop.carry(edit @position, game.building, offset, span.from, span.to)
   if stop.is_before_top(game.building) {
     @angle.glide(span.from, span.to, Point { x: angle_of(clerk).x + 180 })
     @angle.jump(span.to, angle_of(turn.after().roster[@id]))

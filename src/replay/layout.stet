@@ -5,7 +5,7 @@
 import math { pi }
 import ../building { Building, Floor }
 import ../game { Clerk, ClerkId, Game, Shaft, team_of }
-import ./track { Point, point }
+import ./track { Point, Track, point }
 
 pub const floor_height = 100
 pub const basement_height = 72
@@ -39,6 +39,8 @@ pub fn Stop.is_before_top(self, building: Building) -> Bool {
   @shaft is :up and @floor == building.top
 }
 
+fn Stop.is_before_bottom(self) -> Bool { @shaft is :down and @floor == 0 }
+
 // Returns where a point of the cabin is, a fraction of the way to its next stop. The point is
 // `offset` to the right of its middle, and turns with the cabin as that goes over the top.
 pub fn Stop.travel(self, building: Building, offset: Int, fraction: F64) -> Point {
@@ -49,9 +51,18 @@ pub fn Stop.travel(self, building: Building, offset: Int, fraction: F64) -> Poin
     return point((x + F64(offset)) * cos, y - (80.0 - F64(offset)) * sin)
   }
 
-  if @shaft is :down and @floor == 0 { return point(x * cos + F64(offset), y + 66.0 * sin) }
+  if @is_before_bottom() { return point(x * cos + F64(offset), y + 66.0 * sin) }
   climb = F64(if @shaft is :up { -floor_height } else { floor_height })
   point(x + F64(offset), y + climb * fraction)
+}
+
+// Adds that journey to a track. Only the turns at either end need more than a straight line.
+pub fn Stop.carry(self, edit track: Track, building: Building, offset: Int, from: Int, to: Int) {
+  if @is_before_top(building) or @is_before_bottom() {
+    track.follow(from, to, fraction => @travel(building, offset, fraction))
+  } else {
+    track.glide(from, to, @travel(building, offset, 1.0))
+  }
 }
 
 // Each trip over the top swaps a cabin's left and right, so the side on which its earliest rider

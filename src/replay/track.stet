@@ -39,6 +39,12 @@ pub fn Track.value_at(self, at: Int) -> Point {
   between(key.value, next.value, F64(at - key.at) / F64(next.at - key.at))
 }
 
+pub fn Track.negated(self) -> Track {
+  Track {
+    keys: @keys.map(key => Key { at: key.at, value: Point { x: -key.value.x, y: -key.value.y } }),
+  }
+}
+
 pub fn point(x: F64, y: F64) -> Point { Point { x: pixel(x), y: pixel(y) } }
 fn pixel(length: F64) -> Int { length.round().to_int() else panic("a length is finite") }
 
@@ -93,6 +99,16 @@ pub fn shown(spans: [Span], length: Int, content: Html) -> Html {
 
 fn display(is_shown: Bool) -> Literal {
   if is_shown { "inline" } else { "none" }
+}
+
+// Steps the content through these percentages of its brightness, again and again.
+pub fn blinking(levels: [Int], period: Int, content: Html) -> Html {
+  require levels.size > 0
+
+  values = levels.map(level => "{F64(level) / 100.0}")
+  times = List.filled_by(levels.size, i => period * i / levels.size)
+  animation = animate(`animate attributeName="opacity" calcMode="discrete"`, values, times, period)
+  "<g opacity=\"{values[0]}\">{animation}{content}</g>"
 }
 
 // A template won't take a list of values for an animation, so this builds the element as text.
