@@ -46,11 +46,26 @@ pub fn Review.new(take history: History, capacity: Capacity) -> Review {
   Review { history, judgments }
 }
 
-// Returns who has a won game after the turn, if that's known.
-pub fn Judgment.favorite(self, turn: Turn) -> Team? {
-  match self {
-    :unknown => none
+// Returns who had a won game after this many turns, if that's known.
+pub fn Review.favorite(self, turns: Size) -> Team? {
+  require turns <= @history.turns.size
+  claim if result is some(team) {
+    team == rightful_winner(
+      if turns < @history.turns.size { @history.turns[turns].before } else { @history.now }
+    )
+  }
+
+  if turns < @judgments.size {
+    return match @judgments[turns] {
+      :unknown => none
+      :stands(team) => team
+      :oops(_) => @history.turns[turns].before.mover()
+    }
+  }
+
+  match @judgments.last() else :unknown {
+    :unknown => @history.now.winner()
     :stands(team) => team
-    :oops(_) => turn.before.mover().rival()
+    :oops(_) => @history.now.mover()
   }
 }

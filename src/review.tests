@@ -30,10 +30,12 @@ test "in the annex every move is judged, and the winner changes only at an OOPS"
   var history = History.new(Game.new(Plan.parse(Office.annex.drawing, 14))), rng = random.new(seed)
   while rng.choice(history.now.moves()) is some(move) { history.play(move) }
 
+  review = Review.new(history, 1_000_000)
   var favorite = Team.pink
-  for i, judgment in Review.new(history, 1_000_000).judgments {
+  expect review.favorite(0) == favorite
+  for i, judgment in review.judgments {
     if judgment is :oops(_) { favorite = favorite.rival() }
-    expect judgment.favorite(history.turns[i]) == favorite
+    expect review.favorite(i + 1) == favorite
   }
 
   expect history.now.winner() == favorite

@@ -87,7 +87,6 @@ fn necktie() -> Html {
     """
 }
 
-// In a reflection his name is drawn flipped, so that it can still be read.
 pub fn draw(acting: Acting, id: ClerkId, length: Int, is_reflected: Bool) -> Html {
   var poses = List<Html>()
   for pose in Pose.all {
@@ -98,10 +97,9 @@ pub fn draw(acting: Acting, id: ClerkId, length: Int, is_reflected: Bool) -> Htm
   // he's upside down.
   upright = acting.angle.negated()
   gas = neon.gas_of(team_of(id))
-  name = neon.label(0, 5, 14, gas, notation.name_of(id))
-  readable: Html = if is_reflected { "<g transform=\"scale(1 -1.4)\">{name}</g>" } else { name }
+  name = neon.legible(neon.label(0, 5, 14, gas, notation.name_of(id)), is_reflected)
   tie = neon.placed(0, -2, upright.moving(:rotate, length, necktie()))
-  badge = neon.placed(0, -36, upright.moving(:rotate, length, readable))
+  badge = neon.placed(0, -36, upright.moving(:rotate, length, name))
   body = acting.angle.moving(:rotate, length, "{poses}{tie}{badge}")
   neon.lit(gas, acting.position.moving(:translate, length, body))
 }

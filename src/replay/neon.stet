@@ -42,6 +42,11 @@ pub fn label(x: Int, y: Int, size: Int, gas: Gas, text: Str, anchor: Anchor = :m
     """
 }
 
+// Text in the puddle is flipped and stretched beforehand, so that it can still be read.
+pub fn legible(text: Html, is_reflected: Bool) -> Html {
+  if is_reflected { "<g transform=\"scale(1 -1.4)\">{text}</g>" } else { text }
+}
+
 pub fn circle(x: Int, y: Int, radius: Int) -> Text {
   half = "a{radius} {radius} 0 1 0"
   "M{x - radius} {y}{half} {2 * radius} 0{half} {-2 * radius} 0"

@@ -2,6 +2,7 @@
 import markup
 import ../commentary
 import ../review { Review }
+import ./boards
 import ./figure
 import ./layout
 import ./lettering { sign }
@@ -35,6 +36,7 @@ pub fn svg(review: Review) -> Text {
     {title()}
     {placed(middle, street_y, scaled(scale, scale, upright))}
     {scenery.puddle(reflection)}
+    {boards.draw(review, timing)}
     {scenery.rain()}
     </g>
     </svg>

@@ -14,7 +14,7 @@ pub fn draw(start: Game, shots: [Shot], length: Int, is_reflected: Bool) -> Html
   building = start.building
   var parts: List<Html> = [shell(building), machinery(building)]
   for floor in 0..=building.top {
-    parts.push(furnish(building, floor))
+    parts.push(furnish(building, floor, is_reflected))
     for shaft in Shaft.all {
       parts.push(cabin(building, Stop { floor, shaft }, shots, length))
     }
@@ -73,11 +73,11 @@ fn machinery(building: Building) -> Html {
     """)
 }
 
-fn furnish(building: Building, floor: Floor) -> Html {
+fn furnish(building: Building, floor: Floor, is_reflected: Bool) -> Html {
   half = layout.half_width(building)
   y = layout.floor_y(floor)
-  number = "{commentary.floor_number(floor)}"
-  var parts: List<Html> = [label(-half - 20, y + 8, 22, :violet, number)]
+  number = label(0, 8, 22, :violet, "{commentary.floor_number(floor)}")
+  var parts: List<Html> = [placed(-half - 22, y, neon.legible(number, is_reflected))]
   for is_on_ceiling in [false, true] {
     if not building.has_desk(floor, is_on_ceiling) { continue }
     seat = layout.seat(building, floor, is_on_ceiling)

@@ -1,0 +1,28 @@
+import ../building { Closing, Plan }
+
+fn opening(closing: Closing) -> Game { Game.new(Plan.parse("pc//_^", closing)) }
+
+fn boards_for(moves: Str, capacity: Int) -> Text {
+  review = Review.new(notation.play_written(opening(12), moves), capacity)
+  draw(review, Schedule.new(review)).into_text()
+}
+
+test "the clock counts down to five, from nine at the earliest" {
+  closings: List<Closing> = [96, 61, 60, 48, 1]
+  expect closings.map(closing => time_of_day(opening(closing)))
+    == ["9:00 AM", "11:55 AM", "12:00 PM", "1:00 PM", "4:55 PM"]
+}
+
+test "the boards list the moves, mark a blunder and give the result" {
+  text = boards_for("abe-down wes-up abe-off wes-off", 10_000)
+  for words in [">abe-down<", ">wes-off<", "Wes steps off at the desk on 3.", "Cyan wins 1-0."] {
+    expect text.contains(words)
+  }
+
+  expect text.count(">OOPS<") == 1 and not text.contains("the solver can")
+}
+
+test "the boards admit it when the solver doesn't know" {
+  text = boards_for("abe-down wes-down", 1)
+  expect text.count("the solver can") == 3 and text.contains("Moves 1-2 were too hard to judge.")
+}
