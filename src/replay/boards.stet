@@ -2,6 +2,7 @@
 import markup
 import ../commentary
 import ../game { Game, Team }
+import ../history { Turn }
 import ../notation
 import ../review { Review }
 import ./lettering { sign }
@@ -22,7 +23,9 @@ pub fn draw(review: Review, timing: Schedule) -> Html {
 
   var parts: List<Html> = [panel(left_x, 330, 360), panel(right_x, 30, 660)]
   for team in Team.all {
-    parts.push(placed(left_x - 72, score_y(team), lit(gas_of(team), team_sign(team, 34))))
+    parts.push(
+      placed(left_x - 72, score_y(team), lit(gas_of(team), sign(team.title.upper_ascii(), 34)))
+    )
   }
 
   for i, (from, game) in positions {
@@ -34,7 +37,9 @@ pub fn draw(review: Review, timing: Schedule) -> Html {
   Html.join(parts + move_list(review, timing) + captions(review, timing))
 }
 
-pub fn team_sign(team: Team, height: Int) -> Html { sign(team.title.upper_ascii(), height) }
+pub fn wins_sign(team: Team, height: Int) -> Html {
+  lit(gas_of(team), sign("{team.title.upper_ascii()} WINS", height))
+}
 
 fn panel(x: Int, y: Int, height: Int) -> Html {
   """
@@ -66,9 +71,9 @@ fn score(game: Game) -> Html {
 }
 
 fn forecast(game: Game, favorite: Team?) -> Html {
-  heading = if game.is_over() { "THE WINNER" } else { "WITH PERFECT PLAY" }
+  heading = if game.is_over() { "GAME OVER" } else { "WITH PERFECT PLAY" }
   answer = if favorite is some(team) {
-    placed(left_x, 630, lit(gas_of(team), sign("{team.title.upper_ascii()} WINS", 34)))
+    placed(left_x, 630, wins_sign(team, 34))
   } else {
     label(left_x, 638, 22, :violet, "the solver can't say")
   }
@@ -99,17 +104,7 @@ fn move_list(review: Review, timing: Schedule) -> List<Html> {
     y = 184 + 28 * (i % rows_per_page)
     next_page = (i / rows_per_page + 1) * rows_per_page
     to = if timing.turns.get(next_page) is some(span) { span.from } else { timing.length }
-    move = Html.join([
-      label(right_x - 104, y, 20, :violet, "{i + 1}", :end),
-      label(
-        right_x - 88,
-        y,
-        20,
-        gas_of(turn.before.mover()),
-        notation.write_move(turn.move),
-        :start,
-      ),
-    ])
+    move = placed(right_x - 104, y, move_row(turn))
     rows.push(shown([Span { from: timing.turns[i].from, to }], timing.length, move))
 
     favorite = review.favorite(i + 1) else continue
@@ -122,7 +117,14 @@ fn move_list(review: Review, timing: Schedule) -> List<Html> {
   rows
 }
 
-pub fn caption(gas: neon.Gas, text: Str) -> Html { label(middle, caption_y, 24, gas, text) }
+pub fn move_row(turn: Turn) -> Html {
+  Html.join([
+    label(0, 0, 20, :violet, "{turn.before.turn + 1}", :end),
+    label(16, 0, 20, gas_of(turn.before.mover()), notation.write_move(turn.move), :start),
+  ])
+}
+
+pub fn caption(gas: neon.Gas, text: Str) -> Html { label(middle, caption_y, 22, gas, text) }
 
 fn captions(review: Review, timing: Schedule) -> List<Html> {
   first = if timing.turns.first() is some(span) { span.from } else { timing.finale }
@@ -142,6 +144,5 @@ fn captions(review: Review, timing: Schedule) -> List<Html> {
 
 // This goes over the puddle, to leave the winners in view.
 fn victory(team: Team) -> Html {
-  words = lit(gas_of(team), sign("{team.title.upper_ascii()} WINS", 150))
-  placed(middle, 985, track.blinking([100, 100, 100, 55], 900, words))
+  placed(middle, 985, track.blinking([100, 100, 100, 55], 900, wins_sign(team, 150)))
 }

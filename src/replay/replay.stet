@@ -7,6 +7,7 @@ import ./figure
 import ./layout
 import ./lettering { sign }
 import ./neon { lit, placed }
+import ./oops
 import ./scenery { height, middle, street_y, width }
 import ./schedule { Schedule }
 import ./tower
@@ -35,8 +36,10 @@ pub fn svg(review: Review) -> Text {
     {scenery.backdrop()}
     {title()}
     {placed(middle, street_y, scaled(scale, scale, upright))}
-    {scenery.puddle(reflection)}
+    {scenery.puddle(Html.join([reflection, oops.murk(timing)]))}
     {boards.draw(review, timing)}
+    {oops.draw(timing)}
+    {placed(middle, street_y, scaled(scale, scale, oops.culprits(timing)))}
     {scenery.rain()}
     </g>
     </svg>

@@ -19,6 +19,7 @@ pub fn definitions() -> Html {
     <linearGradient id="street" x2="0" y2="1"><stop stop-color="#150c28"/><stop offset=".3" stop-color="#090612"/></linearGradient>
     <linearGradient id="water" x2="0" y2="1"><stop stop-color="#261148"/><stop offset=".5" stop-color="#0c1236"/><stop offset="1" stop-color="#060a20"/></linearGradient>
     <radialGradient id="haze"><stop stop-color="#7a45ff" stop-opacity=".42"/><stop offset="1" stop-color="#7a45ff" stop-opacity="0"/></radialGradient>
+    <radialGradient id="alarm"><stop stop-color="#ff1020" stop-opacity=".4"/><stop offset="1" stop-color="#ff1020" stop-opacity="0"/></radialGradient>
     <clipPath id="shore"><path d="{shore}"/></clipPath>
     <clipPath id="frame"><rect width="{width}" height="{height}"/></clipPath>
     """
