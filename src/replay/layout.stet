@@ -14,7 +14,7 @@ pub const shaft_x = 56  // from the middle of the tower to the middle of a shaft
 const rider_x = 21      // from the middle of a cabin to a rider
 const first_waiting_x = 140
 const waiting_gap = 42
-const desk_width = 88
+const desk_width = 100
 
 pub fn half_width(building: Building) -> Int {
   first_waiting_x + waiting_gap * building.team_size + desk_width

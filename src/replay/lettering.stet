@@ -32,7 +32,7 @@ pub fn sign(text: Str, height: Int) -> Html {
   left = -(pitch * text.size - (pitch - 60)) / 2
   for i, letter in text.bytes {
     path = glyph(letter) else panic("there's a tube for each letter of a sign")
-    letters.push(neon.placed(left + pitch * i, -50, neon.tube(path, 8.0)))
+    letters.push(neon.placed(left + pitch * i, -50, neon.wide_tube(path, 8.0)))
   }
 
   "<g transform=\"scale({F64(height) / 100.0})\">{letters}</g>"

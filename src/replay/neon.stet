@@ -8,7 +8,6 @@ pub table Gas | color: Literal {
   violet      | "#8a63ff"
   amber       | "#ffab3d"
   green       | "#4dffa6"
-  yellow      | "#fff04d"
   red         | "#ff3030"
   white       | "#d9d6ff"
 }
@@ -19,12 +18,31 @@ pub fn gas_of(team: Team) -> Gas {
 
 // Draws a path as a tube in the current color. Its glow is made of wide, faint strokes, since a
 // blur filter would be too slow to redraw at each frame.
-pub fn tube(path: Str, width: F64) -> Html {
+pub fn tube(path: Str, width: F64) -> Html { glowing(path, width, [(5.0, 0.07), (2.6, 0.18)]) }
+
+// At the size of a sign those two strokes would show as bands, so this fades through more of them.
+pub fn wide_tube(path: Str, width: F64) -> Html {
+  halo = [
+    (6.4, 0.02),
+    (5.4, 0.025),
+    (4.5, 0.03),
+    (3.7, 0.04),
+    (3.0, 0.05),
+    (2.3, 0.08),
+    (1.6, 0.14),
+  ]
+  glowing(path, width, halo)
+}
+
+// Each stroke of the halo is a multiple of the tube's width, and an opacity.
+fn glowing(path: Str, width: F64, halo: [(F64, F64)]) -> Html {
+  strokes = halo.map(((spread, opacity)) => stroke(path, "currentColor", width * spread, opacity))
+  "{strokes}{stroke(path, "currentColor", width, 1.0)}{stroke(path, "#fff", width * 0.36, 0.75)}"
+}
+
+fn stroke(path: Str, color: Literal, width: F64, opacity: F64) -> Html {
   """
-    <path d="{path}" stroke-width="{(width * 5.0).to_fixed(1)}" stroke="currentColor" opacity=".07"/>
-    <path d="{path}" stroke-width="{(width * 2.6).to_fixed(1)}" stroke="currentColor" opacity=".18"/>
-    <path d="{path}" stroke-width="{width}" stroke="currentColor"/>
-    <path d="{path}" stroke-width="{(width * 0.36).to_fixed(1)}" stroke="#fff" opacity=".75"/>
+    <path d="{path}" stroke="{color}" stroke-width="{width.to_fixed(1)}" stroke-opacity="{opacity}"/>
     """
 }
 
