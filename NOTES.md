@@ -16,3 +16,15 @@
 5. When the solver says who wins, it's right.
 6. OOPS means that a won game was thrown away, and it comes with a legal line that wins.
 7. The same seed plays the same match, and the replay shows the game that was played.
+
+## Other rules
+- A floor has at most one desk and one ceiling desk. Clerks can't start on a floor with an ordinary
+  desk, where they would already be able to sit.
+- Clerks start upright. They're named in order from the ground up, and floors are shown from 1.
+- The loop advances after the last move too, so a rider may go over the top as the game ends.
+- A win that's only delayed isn't an OOPS, and nor is any move in a game that's already lost.
+- A game is judged from its end, and stops being judged at the first position that's too large.
+- Once a match's solver has run out of memory, its players use a twentieth of `--positions`. So the
+  same seed may play another match with another `--positions`.
+- An illegal move stops `play` before anything is saved. Otherwise an earlier replay is overwritten,
+  but the file of moves never is.
