@@ -60,10 +60,11 @@ For every building and every game:
 - Among the moves that are judged, OOPS goes to exactly those that turn a won game into a lost one.
   Each comes with a legal line from just before that move, which the player who blundered wins.
 
-These are only tested: counting the seated clerks and breaking ties, reading plans and moves, that
-the solver's line is the quickest win against the longest defense, that the two small buildings are
-within its reach, that a seed repeats, the transcript, and that the replay shows what was played.
-Steps 1 to 6 above are also compared with a separate model, and the solver with plain minimax.
+A move is checked against the rules each time that it's played. These are only tested: which moves
+count as legal, counting the seated clerks and breaking ties, reading plans and moves, that the
+solver's line is the quickest win against the longest defense, that the two small buildings are within
+its reach, that a seed repeats, the transcript, and that the replay shows what was played. Random
+games are also compared with a separate model of the rules, and the solver with plain minimax.
 
 ## As a library
 Only src/main.stet reads or writes anything.
