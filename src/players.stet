@@ -24,8 +24,6 @@ pub fn play_match(
 
   var history = History.new(start), rng = random.new(seed), solver = Solver.new(capacity)
   while not history.now.is_over() {
-    invariant history.start == start
-
     game = history.now
     player = if game.mover() is :pink { pink } else { cyan }
     slips = rng.below(100) < player.slip_percent

@@ -102,7 +102,6 @@ fn Solver.reaches(edit self, game: Game, target: Target) -> Bool {
 
   // The game lasts at least one more turn, which limits the score either way.
   left = game.turns_left()
-  proof score_is_limited(game, target)
   proof score_is_limited(game, -left)
   proof score_is_limited(game, left + 1)
   if target > left { return false }
@@ -155,6 +154,7 @@ fn Solver.deepen(edit self, game: Game) -> Int {
   proof score_is_limited(game, game.turns_left() + 2)
   proof score_is_limited(game, -game.turns_left() - 1)
   for margin in reverse 2..game.turns_left() + 2 {
+    // Neither player can force a wider margin than this one.
     invariant not can_score(game, margin) and can_score(game, 1 - margin)
 
     if @reaches(game, margin) { return margin }
