@@ -86,6 +86,12 @@ pub type Game {
   claim @turn <= @building.closing
   claim @seated(@leader) >= @seated(@leader.rival())
 
+  // The roster's spare entries take no part.
+  claim every i in 2 * @building.team_size..max_clerks { @roster[i].place is :landing }
+
+  // The game stops as soon as one team is seated, so the other never is.
+  claim @seated(@leader.rival()) < @building.team_size
+
 // Every clerk is on a floor that exists, and each who is seated has a real desk to himself.
 spec fn is_housed(building: Building, roster: Roster) -> Bool {
   every i in 0..max_clerks {
