@@ -85,6 +85,7 @@ pub type Game {
   claim is_queued(@roster)
   claim @turn <= @building.closing
   claim @seated(@leader) >= @seated(@leader.rival())
+  claim if @leader is :pink { @seated(:pink) > 0 }
 
   // The roster's spare entries take no part.
   claim every i in 2 * @building.team_size..max_clerks { @roster[i].place is :landing }

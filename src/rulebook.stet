@@ -2,6 +2,7 @@
 // read only a position's fields and call none of the game's code, so one slip can't change both.
 import ./building { Plan }
 import ./game { Clerk, Game, Move, Team, max_clerks }
+import ./history { History }
 
 // Pink moves first, and then the players alternate.
 pub spec fn whose_turn(game: Game) -> Team {
@@ -83,4 +84,89 @@ pub proof fn the_most_seated_wins(game: Game, team: Team, other: Team) {
   a_game_ends_when_the_rules_say(game)
   the_seated_are_counted(game, team)
   the_seated_are_counted(game, other)
+}
+
+pub proof fn cyan_wins_if_nobody_sits_down(game: Game) {
+  claim if is_finished(game) and at_desks(game, :pink) == 0 and at_desks(game, :cyan) == 0 {
+    game.winner() == :cyan
+  }
+
+  a_game_ends_when_the_rules_say(game)
+  the_seated_are_counted(game, :pink)
+  the_seated_are_counted(game, :cyan)
+}
+
+// The winner of a tie had that many seated at a time when the loser still had fewer. Nobody leaves
+// a desk, so that can only be true of one of them.
+pub proof fn a_tie_goes_to_whoever_got_there_first(history: History, winner: Team, loser: Team) {
+  require history.now.winner() == winner and loser != winner
+
+  spec tied_at = at_desks(history.now, winner)
+  claim if at_desks(history.now, loser) == tied_at and at_desks(history.start, loser) < tied_at {
+    any turn in history.turns {
+      at_desks(turn.before, winner) == tied_at and at_desks(turn.before, loser) < tied_at
+    }
+  }
+
+  led_first(history, history.turns.size, loser)
+}
+
+spec fn position(history: History, turns: Int) -> Game {
+  if 0 <= turns < history.turns.size { history.turns[turns].before } else { history.now }
+}
+
+proof fn led_first(history: History, turns: Int, other: Team) {
+  require 0 <= turns <= history.turns.size
+
+  spec game = position(history, turns)
+
+  require other != game.leader
+
+  spec tied_at = at_desks(game, game.leader)
+  claim if at_desks(game, other) == tied_at and at_desks(history.start, other) < tied_at {
+    any turn in history.turns {
+      at_desks(turn.before, game.leader) == tied_at and at_desks(turn.before, other) < tied_at
+    }
+  }
+
+  decreases turns
+
+  if turns > 0 {
+    turn = history.turns[turns - 1]
+    prove game == turn.before.after(turn.move)
+    a_turn_seats_at_most_one(turn.before, turn.move)
+    the_lead_changes_only_by_overtaking(turn.before, turn.move)
+    if turn.before.leader == game.leader { led_first(history, turns - 1, other) }
+  }
+}
+
+pub proof fn a_turn_seats_at_most_one(game: Game, move: Move) {
+  require game.allows(move)
+
+  spec pinks = at_desks(game.after(move), :pink) - at_desks(game, :pink)
+  spec cyans = at_desks(game.after(move), :cyan) - at_desks(game, :cyan)
+  claim pinks >= 0 and cyans >= 0 and pinks + cyans <= 1
+
+  leaver = game.ejected_by(move) else move.clerk
+  prove every i in 0..max_clerks {
+    i == leaver or (game.after(move).roster[i].place is :desk) == (game.roster[i].place is :desk)
+  }
+
+  the_seated_are_counted(game, :pink)
+  the_seated_are_counted(game, :cyan)
+  the_seated_are_counted(game.after(move), :pink)
+  the_seated_are_counted(game.after(move), :cyan)
+}
+
+proof fn the_lead_changes_only_by_overtaking(game: Game, move: Move) {
+  require game.allows(move)
+
+  spec next = game.after(move)
+  claim at_desks(game, game.leader) >= at_desks(game, game.leader.rival())
+  claim if at_desks(next, :pink) == at_desks(next, :cyan) { next.leader == game.leader }
+
+  the_seated_are_counted(game, :pink)
+  the_seated_are_counted(game, :cyan)
+  the_seated_are_counted(next, :pink)
+  the_seated_are_counted(next, :cyan)
 }
