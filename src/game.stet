@@ -93,15 +93,30 @@ pub type Game {
   // The game stops as soon as one team is seated, so the other never is.
   claim @seated(@leader.rival()) < @building.team_size
 
+// The claims use these three in place of Clerk's methods, so that a slip in one of those shows.
+spec fn is_in_cabin(clerk: Clerk, floor: Floor, shaft: Shaft) -> Bool {
+  clerk.place is :cabin(side) and side == shaft and clerk.floor == floor
+}
+
+spec fn ride_together(one: Clerk, other: Clerk) -> Bool {
+  one.place is :cabin(shaft) and is_in_cabin(other, one.floor, shaft)
+}
+
+// Whether the sitter has the desk that this clerk would take.
+spec fn has_desk_of(sitter: Clerk, clerk: Clerk) -> Bool {
+  sitter.place is :desk
+    and sitter.floor == clerk.floor
+    and sitter.is_upside_down == clerk.is_upside_down
+}
+
 // Every clerk is on a floor that exists, and each who is seated has a real desk to himself.
 spec fn is_housed(building: Building, roster: Roster) -> Bool {
   every i in 0..max_clerks {
     clerk = roster[i]
     clerk.floor <= building.top
       and if clerk.place is :desk {
-        building.has_desk(clerk.floor, clerk.is_upside_down) and every j in 0..max_clerks {
-          j == i or not roster[j].sits_at(clerk.floor, clerk.is_upside_down)
-        }
+        building.has_desk(clerk.floor, clerk.is_upside_down)
+          and every j in 0..max_clerks { j == i or not has_desk_of(roster[j], clerk) }
       }
   }
 }
@@ -110,7 +125,7 @@ spec fn is_housed(building: Building, roster: Roster) -> Bool {
 spec fn is_queued(roster: Roster) -> Bool {
   every i in 0..max_clerks {
     (if roster[i].is_second { has_company(roster, i) }) and every j in 0..max_clerks {
-      if j != i and roster[i].shares_cabin_with(roster[j]) {
+      if j != i and ride_together(roster[i], roster[j]) {
         roster[i].is_second != roster[j].is_second
       }
     }
@@ -118,11 +133,11 @@ spec fn is_queued(roster: Roster) -> Bool {
 }
 
 spec fn has_company(roster: Roster, i: Int) -> Bool {
-  any j in 0..max_clerks { j != i and roster[i].shares_cabin_with(roster[j]) }
+  any j in 0..max_clerks { j != i and ride_together(roster[i], roster[j]) }
 }
 
 pub proof fn a_cabin_holds_two(game: Game, floor: Floor, shaft: Shaft) {
-  claim game.roster.count(clerk => clerk.rides(floor, shaft)) <= 2
+  claim game.roster.count(clerk => is_in_cabin(clerk, floor, shaft)) <= 2
 }
 
 pub fn Game.new(plan: Plan) -> Game {
@@ -222,7 +237,7 @@ pub fn Game.after(self, move: Move) -> Game {
   // The top of the down shaft is where a cabin arrives once it has crossed.
   claim every i in 0..max_clerks {
     (result.roster[i].is_upside_down != @roster[i].is_upside_down)
-      == result.roster[i].rides(@building.top, :down)
+      == is_in_cabin(result.roster[i], @building.top, :down)
   }
 
   claim every i in 0..max_clerks { obeys(self, move, i, result.roster[i]) }
@@ -260,7 +275,7 @@ spec fn obeys(game: Game, move: Move, i: Int, now: Clerk) -> Bool {
   if i != move.clerk and not is_squeezed { return is_one_stop_on(game, was.floor, shaft, now) }
 
   finds_desk = game.building.has_desk(was.floor, was.is_upside_down)
-    and every other in game.roster { not other.sits_at(was.floor, was.is_upside_down) }
+    and every other in game.roster { not has_desk_of(other, was) }
   now.floor == was.floor and now.place == if finds_desk { :desk } else { :landing }
 }
 
