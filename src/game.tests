@@ -1,5 +1,6 @@
 import random
 import ./building { Closing, Office }
+import ./model { Model, any_drawing }
 
 fn up(clerk: ClerkId) -> Move { Move { clerk, step: :on(:up) } }
 fn down(clerk: ClerkId) -> Move { Move { clerk, step: :on(:down) } }
@@ -53,92 +54,80 @@ test "each foul has its reason" {
   expect played("pc/_^", [up(0)], closing: 1).foul(up(1)) == :game_over
 }
 
-// A model that's written from the spec's words. It keeps a ring of cabins, each with a queue of
-// riders. The ring starts at the bottom of the up shaft.
-type Model {
-  building: Building,
-  ring: List<List<Int>>,
-  landings: Map<Int, Int>,  // from a clerk to his floor
-  desks: Map<(Int, Bool), Int> = Map(),
-  flipped: List<Bool> = List.filled(8, false),
-  sat_down: List<Int> = [],  // in order
-}
+// Compares two positions, and asks the game about every move that can be written, legal or not.
+fn expect_same(game: Game, model: Model) {
+  expect game.clerk_count() == model.clerk_count() and game.mover() == model.mover()
+  for id in 0..game.clerk_count() { expect game.roster[id] == model.clerk(id) }
+  for team in Team.all { expect game.seated(team) == model.seated(team) }
+  expect game.winner() == model.winner() and game.is_over() == (model.winner() is not none)
 
-fn Model.new(plan: Plan) -> Model {
-  var landings = Map<Int, Int>()
-  for rank, floor in plan.pink_starts { landings[2 * rank] = floor }
-  for rank, floor in plan.cyan_starts { landings[2 * rank + 1] = floor }
-  ring = List.filled(2 * (Int(plan.building.top) + 1), List<Int>())
-  Model { building: plan.building, ring, landings }
-}
-
-fn Model.floor_at(self, stop: Int) -> Int { min(stop, @ring.size - 1 - stop) }
-
-fn Model.put_out(edit self, clerk: Int, stop: Int) {
-  @ring[stop].retain(rider => rider != clerk)
-  desk = (@floor_at(stop), @flipped[clerk])
-  if @building.has_desk(Floor(desk.0), desk.1) and not @desks.has(desk) {
-    @desks[desk] = clerk
-    @sat_down.push(clerk)
-  } else {
-    @landings[clerk] = desk.0
-  }
-}
-
-fn Model.play(edit self, move: Move) {
-  clerk = Int(move.clerk)
-  if move.step is :on(shaft) {
-    floor = @landings.swap_remove(clerk) else panic("he's on a landing")
-    stop = if shaft is :up { floor } else { @ring.size - 1 - floor }
-    @ring[stop].push(clerk)
-    if @ring[stop].size == 3 { @put_out(@ring[stop][0], stop) }
-  } else {
-    @put_out(clerk, @ring.find_where(cabin => cabin.has(clerk)) else panic("he's riding"))
-  }
-
-  for rider in @ring[@building.top] { @flipped[rider] = not @flipped[rider] }
-  @ring.insert(0, @ring.pop() else panic("there are cabins"))
-}
-
-fn Model.clerk(self, id: Int) -> Clerk {
-  is_upside_down = @flipped[id]
-  for stop, cabin in @ring {
-    position = cabin.find(id) else continue
-    place = Place.cabin(if stop <= @building.top { :up } else { :down })
-    return Clerk { floor: Floor(@floor_at(stop)), place, is_upside_down, is_second: position == 1 }
-  }
-
-  for (floor, _), sitter in @desks {
-    if sitter == id {
-      return Clerk { floor: Floor(floor), place: :desk, is_upside_down }
+  legal = model.moves()
+  expect game.moves().size == legal.size and legal.all(move => game.moves().has(move))
+  for id in 0..max_clerks {
+    for move in [up(ClerkId(id)), down(ClerkId(id)), off(ClerkId(id))] {
+      expect game.allows(move) == legal.has(move)
     }
   }
-
-  Clerk { floor: Floor(@landings.get(id) else panic("he's lost")), place: :landing, is_upside_down }
 }
 
-// The winner has the most clerks seated, or else seated that many first.
-fn Model.winner(self, turns: Int) -> Team? {
-  pinks = @sat_down.count(id => id % 2 == 0)
-  cyans = @sat_down.size - pinks
-  if turns < @building.closing and max(pinks, cyans) < @building.team_size { return none }
-  if pinks != cyans {
-    return if pinks > cyans { :pink } else { :cyan }
-  }
-
-  if @sat_down.last() is some(last) and last % 2 == 1 { :pink } else { :cyan }
-}
-
-test "random games match the model" (office: Office, seed: u32) {
-  var game = Game.new(office.plan()), model = Model.new(office.plan()), rng = random.new(seed)
-  while rng.choice(game.moves()) is some(any_move) {
-    // Squeezes are rare in random play, so take each one that's offered.
-    move = game.moves().filter(move => game.ejected_by(move) is not none).first() else any_move
-    model.play(move)
+// Returns how many squeezes there were.
+fn play_against_model(drawing: Str, closing: Closing, edit rng: random.Rng) -> Int {
+  var game = Game.new(Plan.parse(drawing, closing)), model = Model.new(drawing, closing)
+  var squeezes = 0
+  expect_same(game, model)
+  while rng.choice(model.moves()) is some(any_move) {
+    // Squeezes are rare in random play, so take each one that's offered, and often fill a cabin.
+    squeeze = model.moves().filter(move => game.ejected_by(move) is not none).first()
+    filling = model.moves().filter(move => model.after(move).clerk(move.clerk).is_second).first()
+    move = squeeze else (if rng.chance(0.5) { filling } else { none }) else any_move
+    ejected = model.play(move)
+    expect game.ejected_by(move).map(id => Int(id)) == ejected
+    if ejected is not none { squeezes += 1 }
     game = game.after(move)
-    for id in 0..game.clerk_count() { expect game.roster[id] == model.clerk(id) }
-    expect game.winner() == model.winner(game.turn)
+    expect_same(game, model)
   }
 
   expect game.is_over()
+  squeezes
+}
+
+test "random games match the model" (office: Office, seed: u32) {
+  var rng = random.new(seed)
+  _ = play_against_model(office.drawing, office.closing, edit rng)
+}
+
+test "random games on any plan match the model" (closing: Closing, seed: u32) {
+  var rng = random.new(seed)
+  _ = play_against_model(any_drawing(edit rng), closing, edit rng)
+}
+
+test "the random plans have every size, and their games have squeezes" {
+  var rng = random.new(1), sizes = Set<(Int, Int)>(), squeezes = 0
+  for _ in 0..300 {
+    drawing = any_drawing(edit rng)
+    _ = sizes.add((drawing.count("/") + 1, drawing.count("p")))
+    squeezes += play_against_model(drawing, 48, edit rng)
+  }
+
+  // A team needs a floor for each desk and one to start on, which leaves 8 + 7 + 6 + 5 sizes.
+  expect sizes.size == 26 and squeezes >= 100
+}
+
+fn expect_same_from_here(game: Game, model: Model) {
+  expect_same(game, model)
+  for move in model.moves() { expect_same_from_here(game.after(move), model.after(move)) }
+}
+
+test "every game on the smallest plans matches the model" {
+  (drawing, closing) = each(
+    ("pc/_^", 12),
+    ("pc^/_", 12),
+    ("_/pc^", 12),
+    ("_^/pc", 12),
+    ("ppcc/_^/_^", 7),
+    ("_^/ppcc^/_", 7),
+    ("_/_^/ppcc^", 7),
+  )
+  game = Game.new(Plan.parse(drawing, Closing(closing)))
+  expect_same_from_here(game, Model.new(drawing, closing))
 }

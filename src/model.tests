@@ -1,0 +1,146 @@
+// A model of the rules for tests to compare with, and plans for them to try. It's written from the
+// spec's words, and calls none of the real code: it reads a drawing and lists its moves by itself.
+import random
+import ./building { Floor }
+import ./game { Clerk, ClerkId, Move, Place, Team }
+
+// It keeps a ring of cabins, each with a queue of riders. The ring starts at the bottom of the up
+// shaft.
+pub type Model {
+  floors: List<Text>,  // as they're drawn
+  closing: Int,
+  staff: List<Int>,
+  ring: List<List<Int>>,
+  landings: Map<Int, Int>,  // from a clerk to his floor
+  desks: Map<(Int, Bool), Int> = Map(),
+  flipped: List<Bool> = List.filled(8, false),
+  sat_down: List<Int> = [],  // in order
+  pub readonly turns: Int = 0,
+}
+
+pub fn Model.new(drawing: Str, closing: Int) -> Model {
+  floors = drawing.split('/').map(symbols => Text(symbols))
+  var landings = Map<Int, Int>()
+  for (letter, first) in [("p", 0), ("c", 1)] {
+    var clerk = first
+    for floor, symbols in floors {
+      for _ in 0..symbols.count(letter) {
+        landings[clerk] = floor
+        clerk += 2
+      }
+    }
+  }
+
+  ring = List.filled(2 * floors.size, List<Int>())
+  Model { floors, closing, staff: landings.keys().sorted(), ring, landings }
+}
+
+pub fn Model.clerk_count(self) -> Int { @staff.size }
+pub fn Model.mover(self) -> Team { side_of(@turns) }
+
+pub fn Model.seated(self, team: Team) -> Int { @sat_down.count(clerk => side_of(clerk) == team) }
+
+fn side_of(number: Int) -> Team { [Team.pink, :cyan][number % 2] }
+
+pub fn Model.moves(self) -> List<Move> {
+  var moves = List<Move>()
+  if @winner() is not none { return moves }
+  for id in @staff.filter(id => side_of(id) == @mover()) {
+    clerk = ClerkId(id)
+    if @landings.has(id) {
+      moves += [Move { clerk, step: :on(:up) }, Move { clerk, step: :on(:down) }]
+    }
+
+    if @ring.any(cabin => cabin.has(id)) { moves.push(Move { clerk, step: :off }) }
+  }
+
+  moves
+}
+
+fn Model.floor_at(self, stop: Int) -> Int { min(stop, @ring.size - 1 - stop) }
+
+fn Model.put_out(edit self, clerk: Int, stop: Int) {
+  @ring[stop].retain(rider => rider != clerk)
+  desk = (@floor_at(stop), @flipped[clerk])
+  if @floors[desk.0].contains(if desk.1 { "^" } else { "_" }) and not @desks.has(desk) {
+    @desks[desk] = clerk
+    @sat_down.push(clerk)
+  } else {
+    @landings[clerk] = desk.0
+  }
+}
+
+// Returns the rider who was squeezed out, if anyone was.
+pub fn Model.play(edit self, move: Move) -> Int? {
+  clerk = Int(move.clerk)
+  var ejected: Int? = none
+  if move.step is :on(shaft) {
+    floor = @landings.swap_remove(clerk) else panic("he's on a landing")
+    stop = if shaft is :up { floor } else { @ring.size - 1 - floor }
+    @ring[stop].push(clerk)
+    if @ring[stop].size == 3 {
+      ejected = @ring[stop][0]
+      @put_out(@ring[stop][0], stop)
+    }
+  } else {
+    @put_out(clerk, @ring.find_where(cabin => cabin.has(clerk)) else panic("he's riding"))
+  }
+
+  for rider in @ring[@floors.size - 1] { @flipped[rider] = not @flipped[rider] }
+  @ring.insert(0, @ring.pop() else panic("there are cabins"))
+  @turns += 1
+  ejected
+}
+
+pub fn Model.after(self, move: Move) -> Model {
+  var next = copy self
+  _ = next.play(move)
+  next
+}
+
+pub fn Model.clerk(self, id: Int) -> Clerk {
+  is_upside_down = @flipped[id]
+  for stop, cabin in @ring {
+    position = cabin.find(id) else continue
+    place = Place.cabin(if stop < @floors.size { :up } else { :down })
+    return Clerk { floor: Floor(@floor_at(stop)), place, is_upside_down, is_second: position == 1 }
+  }
+
+  for (floor, _), sitter in @desks {
+    if sitter == id {
+      return Clerk { floor: Floor(floor), place: :desk, is_upside_down }
+    }
+  }
+
+  Clerk { floor: Floor(@landings.get(id) else panic("he's lost")), place: :landing, is_upside_down }
+}
+
+// The winner has the most clerks seated, or else seated that many first.
+pub fn Model.winner(self) -> Team? {
+  (pinks, cyans) = (@seated(:pink), @seated(:cyan))
+  if @turns < @closing and 2 * max(pinks, cyans) < @staff.size { return none }
+  if pinks != cyans {
+    return if pinks > cyans { :pink } else { :cyan }
+  }
+
+  if @sat_down.last() is some(last) and last % 2 == 1 { :pink } else { :cyan }
+}
+
+// Draws a valid plan. Any that's within these sizes may come up.
+pub fn any_drawing(edit rng: random.Rng, max_floors: Int = 9, max_team_size: Int = 4) -> Text {
+  team_size = rng.between(1, min(max_team_size, max_floors - 1))
+  var floors = List.filled(rng.between(team_size + 1, max_floors), Text(""))
+  var order = List.filled_by(floors.size, floor => floor)
+  rng.shuffle(edit order)
+  for floor in order[..team_size] { floors[floor].add("_") }
+
+  // Clerks often start on just a floor or two, since that crowds the cabins.
+  lobbies = order[team_size..rng.between(team_size + 1, floors.size)]
+  for _ in 0..team_size {
+    for letter in ["p", "c"] { floors[lobbies[rng.below(lobbies.size)]].add(letter) }
+  }
+
+  rng.shuffle(edit order)
+  for floor in order[..team_size] { floors[floor].add("^") }
+  floors.join("/")
+}
