@@ -1,7 +1,8 @@
 // Goes over a game to find the moves that threw away a win.
 import ./game { Team }
 import ./history { History, Turn }
-import ./solver { Capacity, Solver, can_force_win, rightful_winner }
+import ./reach { earlier_turns_lead_to_later, is_small, leads_to, still_within }
+import ./solver { Capacity, Solver, can_force_win, never_runs_out, rightful_winner }
 
 pub type Judgment =
   | unknown        // the position was too large to solve
@@ -12,6 +13,11 @@ pub type Judgment =
 pub type Review { pub readonly history: History, pub readonly judgments: List<Judgment> }
   claim @judgments.size == @history.turns.size
   claim every i in 0..@judgments.size { is_fair(@history.turns[i], @judgments[i]) }
+
+  // The unjudged moves are the first ones, as the transcript says.
+  claim every i in 1..@judgments.size {
+    if @judgments[i] is :unknown { @judgments[i - 1] is :unknown }
+  }
 
 spec fn is_fair(turn: Turn, judgment: Judgment) -> Bool {
   match judgment {
@@ -26,7 +32,9 @@ spec fn is_fair(turn: Turn, judgment: Judgment) -> Bool {
 
 fn judge(edit solver: Solver, turn: Turn) -> Judgment {
   claim if succeeds { result is not :unknown and is_fair(turn, result) }
+  claim never_runs_out(old solver, solver, turn.before, succeeds)
 
+  proof still_within(turn.before, turn.move)
   winner_after = solver.verdict(turn.after()).winner
   if winner_after == turn.before.mover() { return :stands(winner_after) }
   if solver.verdict(turn.before).winner == winner_after { return :stands(winner_after) }
@@ -37,9 +45,23 @@ fn judge(edit solver: Solver, turn: Turn) -> Judgment {
 pub fn Review.new(take history: History, capacity: Capacity) -> Review {
   claim result.history == old history
 
+  // A move is always judged if the positions that can arise from it fit in the solver's memory.
+  claim every i, turn in result.history.turns {
+    if is_small(turn.before, capacity) { result.judgments[i] is not :unknown }
+  }
+
   var solver = Solver.new(capacity)
   var judgments = List.filled(history.turns.size, Judgment.unknown)
   for i, turn in reverse history.turns {
+    invariant every k in 0..history.turns.size { (judgments[k] is :unknown) == (k < i) }
+    invariant every earlier in history.turns[..i] {
+      if is_small(earlier.before, capacity) { solver.has_room_for(earlier.before) }
+    }
+
+    prove every k in 0..=i { leads_to(history.turns[k].before, turn.before) } by {
+      earlier_turns_lead_to_later(history, k, i)
+    }
+
     judgments[i] = judge(edit solver, turn) catch _ { break }
   }
 
@@ -49,6 +71,11 @@ pub fn Review.new(take history: History, capacity: Capacity) -> Review {
 // Returns who had a won game after this many turns, if that's known.
 pub fn Review.favorite(self, turns: Size) -> Team? {
   require turns <= @history.turns.size
+  claim if @judgments.get(min(turns, @judgments.size - 1)) is some(judgment)
+      and judgment is not :unknown {
+    result is not none
+  }
+
   claim if result is some(team) {
     team == rightful_winner(
       if turns < @history.turns.size { @history.turns[turns].before } else { @history.now }

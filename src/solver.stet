@@ -7,6 +7,7 @@
 import ./building { max_turns }
 import ./game { Game, Move, Team }
 import ./history { History }
+import ./reach { can_arise, is_small, leads_to, still_within }
 
 // What it means to have a won game: the player to move can win, whatever the other one does.
 pub spec fn can_force_win(game: Game) -> Bool {
@@ -93,10 +94,36 @@ pub type Solver { known: Map<Game, Bounds>, pub readonly capacity: Capacity }
 
 pub data OutOfReach {}
 
-pub fn Solver.new(capacity: Capacity) -> Solver { Solver { known: Map(), capacity } }
+// Whether the memory could hold all that can arise from the root, and holds nothing else.
+pub spec fn Solver.has_room_for(self, root: Game) -> Bool {
+  is_small(root, @capacity) and every position, _ in @known { can_arise(root, position) }
+}
+
+// A question about a position is always answered if that can arise in a game for which there's
+// room, and there's still room afterward.
+pub spec fn never_runs_out(before: Solver, after: Solver, game: Game, is_answered: Bool) -> Bool {
+  every root: Game {
+    if before.has_room_for(root) and leads_to(root, game) {
+      is_answered and after.has_room_for(root)
+    }
+  }
+}
+
+proof fn room_is_left(solver: Solver, root: Game) {
+  claim if solver.has_room_for(root) { solver.known.size < solver.capacity }
+
+  prove solver.known.keys().all_distinct(position => position)
+}
+
+pub fn Solver.new(capacity: Capacity) -> Solver {
+  claim every root: Game { result.has_room_for(root) == is_small(root, capacity) }
+
+  Solver { known: Map(), capacity }
+}
 
 fn Solver.reaches(edit self, game: Game, target: Target) -> Bool {
   claim if succeeds { result == can_score(game, target) }
+  claim never_runs_out(old self, self, game, succeeds)
 
   if game.is_over() { return final_score(game) >= target }
 
@@ -124,6 +151,12 @@ fn Solver.reaches(edit self, game: Game, target: Target) -> Bool {
 
   is_reached = @move_that_reaches(game, target) is not none
   if is_reached { bounds.reached = i8(target) } else { bounds.missed = i8(target) }
+  prove every root: Game {
+    if @has_room_for(root) { @known.size < @capacity }
+  } by {
+    room_is_left(self, root)
+  }
+
   if @known.size >= @capacity { fail OutOfReach {} }
   @known[game] = bounds
   is_reached
@@ -135,11 +168,14 @@ fn Solver.move_that_reaches(edit self, game: Game, target: Target) -> Move? {
   }
 
   claim if succeeds and not game.is_over() { (result is not none) == can_score(game, target) }
+  claim never_runs_out(old self, self, game, succeeds)
 
   moves = game.moves()
   for at, move in moves {
     invariant every tried in moves[..at] { can_score(game.after(tried), 1 - target) }
+    invariant never_runs_out(old self, self, game, true)
 
+    proof still_within(game, move)
     if not @reaches(game.after(move), 1 - target) { return move }
   }
 
@@ -149,6 +185,7 @@ fn Solver.move_that_reaches(edit self, game: Game, target: Target) -> Move? {
 // Looks for the quickest endings first, so the search goes no deeper than the game will.
 fn Solver.deepen(edit self, game: Game) -> Int {
   claim if succeeds { is_score(game, result) and result != 0 }
+  claim never_runs_out(old self, self, game, succeeds)
 
   proof winning_is_scoring(game)
   proof score_is_limited(game, game.turns_left() + 2)
@@ -156,6 +193,7 @@ fn Solver.deepen(edit self, game: Game) -> Int {
   for margin in reverse 2..game.turns_left() + 2 {
     // Neither player can force a wider margin than this one.
     invariant not can_score(game, margin) and can_score(game, 1 - margin)
+    invariant never_runs_out(old self, self, game, true)
 
     if @reaches(game, margin) { return margin }
     if not @reaches(game, 1 - margin) { return -margin }
@@ -167,8 +205,11 @@ fn Solver.deepen(edit self, game: Game) -> Int {
 // If the memory fills up with positions from earlier questions, this starts again without them.
 fn Solver.score(edit self, game: Game) -> Int {
   claim if succeeds { is_score(game, result) and result != 0 }
+  claim never_runs_out(old self, self, game, succeeds)
 
   loop {
+    invariant never_runs_out(old self, self, game, true)
+
     is_fresh = @known.is_empty()
     return @deepen(game) catch e {
       @known.clear()
@@ -191,6 +232,7 @@ pub data Verdict { winner: Team, last_turn: Int }
 
 pub fn Solver.verdict(edit self, game: Game) -> Verdict {
   claim if succeeds { result.winner == rightful_winner(game) }
+  claim never_runs_out(old self, self, game, succeeds)
 
   score = @score(game)
   proof sign_tells_winner(game, score)
@@ -203,6 +245,7 @@ pub fn Solver.verdict(edit self, game: Game) -> Verdict {
 // Returns a move that wins soonest, or else holds out longest. It's none if the game is over.
 pub fn Solver.best_move(edit self, game: Game) -> Move? {
   claim if succeeds { (result is none) == game.is_over() }
+  claim never_runs_out(old self, self, game, succeeds)
   claim if succeeds and result is some(move) {
     game.allows(move) and rightful_winner(game.after(move)) == rightful_winner(game)
   }
@@ -220,6 +263,7 @@ pub fn Solver.best_move(edit self, game: Game) -> Move? {
 
 // Plays the rest of the game perfectly for both sides.
 pub fn Solver.best_line(edit self, start: Game) -> History {
+  claim never_runs_out(old self, self, start, succeeds)
   claim if succeeds {
     result.start == start and result.now.winner() == rightful_winner(start)
   }
@@ -227,7 +271,12 @@ pub fn Solver.best_line(edit self, start: Game) -> History {
   var line = History.new(start)
   while @best_move(line.now) is some(move) {
     invariant line.start == start and rightful_winner(line.now) == rightful_winner(start)
+    invariant never_runs_out(old self, self, start, true)
+    invariant every root: Game {
+      if leads_to(root, start) { leads_to(root, line.now) }
+    }
 
+    proof still_within(line.now, move)
     line.play(move)
   }
 
