@@ -10,14 +10,14 @@ import ./notation
 import ./players { Player }
 import ./replay/replay
 import ./review { Review }
-import ./solver { Capacity, Solver }
+import ./solver { Capacity, Solver, default_capacity }
 
 // Clerks Over the Top: a board game about a lift that turns clerks upside down.
 data Options {
-  building: Office?,                // a built-in floor plan (headquarters if you don't choose)
-  plan: Text?,                      // your own floor plan, from the ground up, such as pc/_/^
-  closing: Closing?,                // stop the game after this many turns
-  positions: Capacity = 4_000_000,  // how many positions the solver may remember
+  building: Office?,  // a built-in floor plan (headquarters if you don't choose)
+  plan: Text?,  // your own floor plan, from the ground up, such as pc/_/^
+  closing: Closing?,  // stop the game after this many turns
+  positions: Capacity = default_capacity,  // how many positions the solver may remember
   command: Command,
 } where building is none or plan is none, "choose --building or --plan, not both"
 

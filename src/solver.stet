@@ -86,6 +86,7 @@ data Bounds { reached: i8, missed: i8 }
 
 // The number of positions that a solver may remember.
 pub type Capacity = Int where it >= 1
+pub const default_capacity: Capacity = 4_000_000
 
 pub type Solver { known: Map<Game, Bounds>, pub readonly capacity: Capacity }
   claim every game, bounds in @known {
