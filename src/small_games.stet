@@ -1,6 +1,8 @@
 // Shows that some games are always within the solver's reach. The command doesn't use this module.
-import ./game { Game }
-import ./reach { can_arise, is_small }
+import ./building { max_floors, max_turns }
+import ./game { Clerk, Game, max_clerks }
+import ./reach { can_arise, is_small, leads_to }
+import ./solver { default_capacity }
 
 // Whether each unfinished position that's one move from this one is in the set.
 spec fn is_explored(game: Game, found: Set<Game>) -> Bool {
@@ -68,5 +70,90 @@ proof fn all_are_counted(start: Game, found: Set<Game>) {
     }
   } by {
     pigeonhole(positions, position => position, found.keys())
+  }
+}
+
+// With one clerk a side, each position that can arise has a different number, and those are too few
+// to fill the memory. That holds for any plan and any closing time.
+pub proof fn one_clerk_a_side_is_small(game: Game) {
+  require game.building.team_size == 1
+  claim is_small(game, default_capacity)
+
+  prove every position: Game {
+    if leads_to(game, position) { differs_only_in_play(game, position) }
+  } by {
+    the_rest_is_unchanged(game, position)
+  }
+
+  prove every positions: List<Game> {
+    if positions.all_distinct(position => position)
+        and every position in positions { can_arise(game, position) } {
+      positions.size < default_capacity
+    }
+  } by {
+    prove every i in 0..positions.size {
+      every j in 0..positions.size {
+        if position_number(positions[i]) == position_number(positions[j]) {
+          positions[i] == positions[j]
+        }
+      }
+    } by {
+      numbers_differ(game, positions[i], positions[j])
+    }
+
+    pigeonhole_in_range(positions, position => position_number(position), 0, position_numbers)
+  }
+}
+
+const clerk_numbers = max_floors * 16
+const position_numbers = max_turns * 2 * clerk_numbers * clerk_numbers
+
+spec fn clerk_number(clerk: Clerk) -> Int {
+  claim 0 <= result < clerk_numbers
+
+  place = match clerk.place {
+    :landing => 0
+    :desk => 1
+    :cabin(:up) => 2
+    :cabin(:down) => 3
+  }
+
+  16 * clerk.floor + 4 * place + 2 * Int(clerk.is_upside_down) + Int(clerk.is_second)
+}
+
+spec fn position_number(game: Game) -> Int {
+  claim if not game.is_over() { 0 <= result < position_numbers }
+
+  moment = 2 * game.turn + Int(game.leader is :pink)
+  (moment * clerk_numbers + clerk_number(game.roster[0])) * clerk_numbers
+    + clerk_number(game.roster[1])
+}
+
+// The building is the same, and so are the roster's spare entries.
+spec fn differs_only_in_play(game: Game, other: Game) -> Bool {
+  other.building == game.building
+    and every i in 2 * game.building.team_size..max_clerks { other.roster[i] == game.roster[i] }
+}
+
+proof fn the_rest_is_unchanged(game: Game, position: Game) {
+  claim if leads_to(game, position) { differs_only_in_play(game, position) }
+  decreases game.turns_left()
+
+  prove every move in game.moves() {
+    if leads_to(game.after(move), position) { differs_only_in_play(game, position) }
+  } by {
+    the_rest_is_unchanged(game.after(move), position)
+  }
+}
+
+proof fn numbers_differ(game: Game, one: Game, other: Game) {
+  require game.building.team_size == 1
+  require differs_only_in_play(game, one), differs_only_in_play(game, other)
+  claim if position_number(one) == position_number(other) { one == other }
+
+  if position_number(one) == position_number(other) {
+    prove clerk_number(one.roster[1]) == clerk_number(other.roster[1])
+    prove clerk_number(one.roster[0]) == clerk_number(other.roster[0])
+    prove one.roster[0] == other.roster[0] and one.roster[1] == other.roster[1]
   }
 }
