@@ -2,7 +2,9 @@
 import ./game { Team }
 import ./history { History, Turn }
 import ./reach { earlier_turns_lead_to_later, is_small, leads_to, still_within }
-import ./solver { Capacity, Solver, can_force_win, never_runs_out, rightful_winner }
+import ./solver {
+  Capacity, Solver, can_force_win, is_quickest_win, never_runs_out, rightful_winner,
+}
 
 pub type Judgment =
   | unknown        // the position was too large to solve
@@ -27,6 +29,7 @@ spec fn is_fair(turn: Turn, judgment: Judgment) -> Bool {
       and can_force_win(turn.after())  // It's the rival's move now.
       and line.start == turn.before
       and line.now.winner() == turn.before.mover()
+      and is_quickest_win(turn.before, turn.before.mover(), line.now.turn)
   }
 }
 

@@ -17,6 +17,23 @@ pub spec fn can_force_win(game: Game) -> Bool {
   any move in game.moves() { not can_force_win(game.after(move)) }
 }
 
+// The team can force a win that takes the game no further than this turn.
+pub spec fn can_win_by(game: Game, team: Team, last_turn: Int) -> Bool {
+  decreases game.turns_left()
+
+  if game.is_over() { return game.leader == team and game.turn <= last_turn }
+  if game.mover() == team {
+    any move in game.moves() { can_win_by(game.after(move), team, last_turn) }
+  } else {
+    every move in game.moves() { can_win_by(game.after(move), team, last_turn) }
+  }
+}
+
+// The team can win by this turn, and the best defense stops it from winning sooner.
+pub spec fn is_quickest_win(game: Game, team: Team, last_turn: Int) -> Bool {
+  can_win_by(game, team, last_turn) and not can_win_by(game, team, last_turn - 1)
+}
+
 // The player to move can be sure of at least this score.
 spec fn can_score(game: Game, target: Int) -> Bool {
   decreases game.turns_left()
@@ -228,15 +245,86 @@ proof fn sign_tells_winner(game: Game, score: Int) {
   if score > 0 { lower_is_easier(game, 1, score) } else { lower_is_easier(game, score + 1, 1) }
 }
 
+proof fn margin_tells_turn(game: Game, margin: Int) {
+  require margin >= 1
+
+  spec last_turn = game.building.closing + 1 - margin
+  claim can_win_by(game, game.mover(), last_turn) == can_score(game, margin)
+  claim can_win_by(game, game.mover().rival(), last_turn) == not can_score(game, 1 - margin)
+
+  decreases game.turns_left()
+
+  prove every move in game.moves() {
+    next = game.after(move)
+    can_win_by(next, game.mover().rival(), last_turn) == can_score(next, margin)
+      and can_win_by(next, game.mover(), last_turn) == not can_score(next, 1 - margin)
+  } by {
+    margin_tells_turn(game.after(move), margin)
+  }
+}
+
+proof fn score_tells_turn(game: Game, score: Int) {
+  require is_score(game, score), score != 0
+
+  spec margin = if score > 0 { score } else { -score }
+  claim is_quickest_win(game, rightful_winner(game), game.building.closing + 1 - margin)
+
+  sign_tells_winner(game, score)
+  margin_tells_turn(game, margin)
+  margin_tells_turn(game, margin + 1)
+}
+
+proof fn later_is_easier(game: Game, team: Team, early: Int, late: Int) {
+  claim if early <= late and can_win_by(game, team, early) { can_win_by(game, team, late) }
+  decreases game.turns_left()
+
+  prove every move in game.moves() {
+    if early <= late and can_win_by(game.after(move), team, early) {
+      can_win_by(game.after(move), team, late)
+    }
+  } by {
+    later_is_easier(game.after(move), team, early, late)
+  }
+}
+
+// Whatever is the quickest win in the later position is the quickest in the earlier one.
+pub spec fn has_same_ending(earlier: Game, later: Game) -> Bool {
+  every last_turn: Int {
+    if is_quickest_win(later, rightful_winner(later), last_turn) {
+      is_quickest_win(earlier, rightful_winner(earlier), last_turn)
+    }
+  }
+}
+
+proof fn best_move_keeps_ending(game: Game, move: Move, score: Int) {
+  require game.allows(move), is_score(game, score), score != 0
+  require not can_score(game.after(move), 1 - score)
+  claim has_same_ending(game, game.after(move))
+
+  next = game.after(move)
+  prove is_score(next, -score)
+  score_tells_turn(game, score)
+  score_tells_turn(next, -score)
+  end = game.building.closing + 1 - if score > 0 { score } else { -score }
+  prove every last_turn: Int {
+    if is_quickest_win(next, rightful_winner(next), last_turn) { last_turn == end }
+  } by {
+    later_is_easier(next, rightful_winner(next), last_turn, end - 1)
+    later_is_easier(next, rightful_winner(next), end, last_turn - 1)
+  }
+}
+
 // How a game ends if both sides play perfectly from here on.
 pub data Verdict { winner: Team, last_turn: Int }
 
 pub fn Solver.verdict(edit self, game: Game) -> Verdict {
   claim if succeeds { result.winner == rightful_winner(game) }
+  claim if succeeds { is_quickest_win(game, result.winner, result.last_turn) }
   claim never_runs_out(old self, self, game, succeeds)
 
   score = @score(game)
   proof sign_tells_winner(game, score)
+  proof score_tells_turn(game, score)
   Verdict {
     winner: if score > 0 { game.mover() } else { game.mover().rival() },
     last_turn: game.building.closing + 1 - score.abs(),
@@ -248,12 +336,15 @@ pub fn Solver.best_move(edit self, game: Game) -> Move? {
   claim if succeeds { (result is none) == game.is_over() }
   claim never_runs_out(old self, self, game, succeeds)
   claim if succeeds and result is some(move) {
-    game.allows(move) and rightful_winner(game.after(move)) == rightful_winner(game)
+    game.allows(move)
+      and rightful_winner(game.after(move)) == rightful_winner(game)
+      and has_same_ending(game, game.after(move))
   }
 
   score = @score(game)
   move = try @move_that_reaches(game, score)
   proof sign_tells_winner(game, score)
+  proof best_move_keeps_ending(game, move, score)
   proof winning_is_scoring(game.after(move))
   prove if score > 0 { not can_force_win(game.after(move)) } by {
     lower_is_easier(game.after(move), 1 - score, 0)
@@ -266,12 +357,15 @@ pub fn Solver.best_move(edit self, game: Game) -> Move? {
 pub fn Solver.best_line(edit self, start: Game) -> History {
   claim never_runs_out(old self, self, start, succeeds)
   claim if succeeds {
-    result.start == start and result.now.winner() == rightful_winner(start)
+    result.start == start
+      and result.now.winner() == rightful_winner(start)
+      and is_quickest_win(start, rightful_winner(start), result.now.turn)
   }
 
   var line = History.new(start)
   while @best_move(line.now) is some(move) {
     invariant line.start == start and rightful_winner(line.now) == rightful_winner(start)
+    invariant has_same_ending(start, line.now)
     invariant never_runs_out(old self, self, start, true)
     invariant every root: Game {
       if leads_to(root, start) { leads_to(root, line.now) }
@@ -281,5 +375,6 @@ pub fn Solver.best_line(edit self, start: Game) -> History {
     line.play(move)
   }
 
+  prove is_quickest_win(line.now, rightful_winner(line.now), line.now.turn)
   line
 }
