@@ -3,6 +3,7 @@
 import ./building { Plan }
 import ./game { Clerk, Game, Move, Team, max_clerks }
 import ./history { History }
+import ./solver { can_force_win }
 
 // Pink moves first, and then the players alternate.
 pub spec fn whose_turn(game: Game) -> Team {
@@ -169,4 +170,19 @@ proof fn the_lead_changes_only_by_overtaking(game: Game, move: Move) {
   the_seated_are_counted(game, :cyan)
   the_seated_are_counted(next, :pink)
   the_seated_are_counted(next, :cyan)
+}
+
+// The solver's claims are about a won game, and this says what that is in the rulebook's terms.
+pub proof fn a_won_game_is_won_by_these_rules(game: Game) {
+  claim can_force_win(game)
+    == if is_finished(game) {
+      game.winner() == whose_turn(game)
+    } else {
+      any move: Move { is_legal(game, move) and not can_force_win(game.after(move)) }
+    }
+
+  a_game_ends_when_the_rules_say(game)
+  prove every move: Move { game.moves().has(move) == is_legal(game, move) } by {
+    exactly_the_legal_moves_are_offered(game, move)
+  }
 }
