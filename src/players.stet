@@ -2,7 +2,8 @@
 import random
 import ./game { Game, Move }
 import ./history { History }
-import ./solver { Capacity, Solver }
+import ./reach { is_small, leads_to, still_within }
+import ./solver { Capacity, Solver, rightful_winner }
 
 // A slip is a move that's picked at random.
 pub table Player | slip_percent: Int {
@@ -13,17 +14,28 @@ pub table Player | slip_percent: Int {
 
 const playouts_per_move = 200
 
-pub fn play_match(
-  start: Game,
-  pink: Player,
-  cyan: Player,
-  seed: u64,
-  capacity: Capacity,
-) -> History {
+pub fn play_match(start: Game, pink: Player, cyan: Player, seed: u64, capacity: Capacity) -> History
+    uses nothing {
+  // It uses no clock and no randomness but the seed's, so a seed always plays the same match.
   claim result.start == start and result.now.is_over()
+  claim terminates
+
+  // In a small building, a boss who starts with a won game wins it.
+  spec favorite = rightful_winner(start)
+  spec is_sure =
+    is_small(start, capacity) and (if favorite is :pink { pink } else { cyan }) is :boss
+  claim if is_sure { result.now.winner() == favorite }
 
   var history = History.new(start), rng = random.new(seed), solver = Solver.new(capacity)
   while not history.now.is_over() {
+    invariant if is_sure {
+      rightful_winner(history.now) == favorite
+        and leads_to(start, history.now)
+        and solver.has_room_for(start)
+    }
+
+    decreases history.now.turns_left()
+
     game = history.now
     player = if game.mover() is :pink { pink } else { cyan }
     slips = rng.below(100) < player.slip_percent
@@ -38,6 +50,7 @@ pub fn play_match(
       }
     }
 
+    proof still_within(game, move)
     history.play(move)
   }
 
@@ -66,6 +79,8 @@ fn hunch(game: Game, edit rng: random.Rng) -> Move {
 fn hurry_to_end(start: Game, edit rng: random.Rng) -> Game {
   var game = start
   while not game.is_over() {
+    decreases game.turns_left()
+
     mover = game.mover()
     moves = game.moves()
     seating = moves.first_where(move => game.after(move).seated(mover) > game.seated(mover))

@@ -47,6 +47,7 @@ fn judge(edit solver: Solver, turn: Turn) -> Judgment {
 // Works back from the end, where positions are smallest, as far as the solver can reach.
 pub fn Review.new(take history: History, capacity: Capacity) -> Review {
   claim result.history == old history
+  claim terminates
 
   // A move is always judged if the positions that can arise from it fit in the solver's memory.
   claim every i, turn in result.history.turns {

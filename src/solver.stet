@@ -142,6 +142,7 @@ pub fn Solver.new(capacity: Capacity) -> Solver {
 fn Solver.reaches(edit self, game: Game, target: Target) -> Bool {
   claim if succeeds { result == can_score(game, target) }
   claim never_runs_out(old self, self, game, succeeds)
+  decreases (game.turns_left(), 1)
 
   if game.is_over() { return final_score(game) >= target }
 
@@ -187,6 +188,7 @@ fn Solver.move_that_reaches(edit self, game: Game, target: Target) -> Move? {
 
   claim if succeeds and not game.is_over() { (result is not none) == can_score(game, target) }
   claim never_runs_out(old self, self, game, succeeds)
+  decreases (game.turns_left(), 0)
 
   moves = game.moves()
   for at, move in moves {
@@ -226,6 +228,7 @@ fn Solver.score(edit self, game: Game) -> Int {
   claim never_runs_out(old self, self, game, succeeds)
 
   loop {
+    decreases @known.size
     invariant never_runs_out(old self, self, game, true)
 
     is_fresh = @known.is_empty()
@@ -366,6 +369,7 @@ pub fn Solver.best_line(edit self, start: Game) -> History {
   while @best_move(line.now) is some(move) {
     invariant line.start == start and rightful_winner(line.now) == rightful_winner(start)
     invariant has_same_ending(start, line.now)
+    decreases line.now.turns_left()
     invariant never_runs_out(old self, self, start, true)
     invariant every root: Game {
       if leads_to(root, start) { leads_to(root, line.now) }
