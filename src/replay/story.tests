@@ -1,0 +1,161 @@
+// Checks that a replay shows the game that was played. What a spectator sees in the SVG is compared
+// with a storyboard that's made by playing the same moves on the model of the rules.
+import random
+import ../building { Closing, Office, Plan }
+import ../commentary
+import ../game { Game, Team }
+import ../history { History, Turn }
+import ../model { Model, any_drawing }
+import ../notation
+import ../review { Review }
+import ./replay
+import ./schedule { Schedule, advance_end, step_end }
+import ./spectator { Desk, Figure, Setting, Stage, View, watch }
+import ./viewer { Picture }
+
+const names: List<Text> = ["Abe", "Wes", "Bob", "Xan", "Cal", "Yul", "Dov", "Zed"]
+
+fn stage_for(drawing: Str, model: Model) -> Stage {
+  floors = drawing.split('/').list()
+  var desks = List<Desk>()
+  for i, symbols in floors {
+    if symbols.has('_') { desks.push(Desk { floor: i + 1, is_on_ceiling: false }) }
+    if symbols.has('^') { desks.push(Desk { floor: i + 1, is_on_ceiling: true }) }
+  }
+
+  figures = List.filled_by(model.clerk_count(), id => figure_for(model, id))
+  Stage { floors: floors.size, desks, figures }
+}
+
+fn figure_for(model: Model, id: Int) -> Figure {
+  clerk = model.clerk(id)
+  team = [Team.pink, :cyan][id % 2]
+  pose: Text = match clerk.place {
+    :desk => if model.winner() == team { "cheer" } else { "work" }
+    _ if model.winner() == team.rival() => "despair"
+    :landing => "stand"
+    :cabin(_) => "ride"
+  }
+
+  Figure {
+    name: names[id],
+    team,
+    floor: Int(clerk.floor) + 1,
+    place: clerk.place,
+    is_upside_down: clerk.is_upside_down,
+    poses: [pose],
+  }
+}
+
+// How things should stand as a caption ends.
+data Scene { caption: Text, tower: Model, puddle: Model }
+
+fn storyboard(start: Model, review: Review) -> List<Scene> {
+  welcome = "Ride over the top, and you come out upside down."
+  var scenes: List<Scene> = [Scene { caption: welcome, tower: start, puddle: start }]
+  for i, turn in review.history.turns {
+    before = scenes[scenes.size - 1].tower
+    after = before.after(turn.move)
+    played = Scene { caption: commentary.describe_turn(turn), tower: after, puddle: after }
+    scenes.push(played)
+    if review.judgments[i] is :oops(line) { scenes += digression(played, before, turn, line) }
+  }
+
+  result = commentary.describe_result(review.history.now)
+  caption = "{result} {commentary.describe_unjudged(review) else ""}"
+  scenes + [Scene { ..scenes[scenes.size - 1], caption: caption.trim() }]
+}
+
+// The tower waits, while the puddle goes back a move and plays the winning line.
+fn digression(played: Scene, before: Model, blunder: Turn, line: History) -> List<Scene> {
+  move = "move {played.tower.turns}, {notation.write_move(blunder.move)}"
+  caption = "{before.mover().title} throws away a won game with {move}."
+  var scene = Scene { ..played, caption, puddle: before }
+  var scenes: List<Scene> = [scene]
+  for turn in line.turns {
+    scene.caption = "In the puddle, {commentary.describe_turn(turn)}"
+    scene.puddle = scene.puddle.after(turn.move)
+    scenes.push(scene)
+  }
+
+  expect scene.puddle.winner() == before.mover()
+  scene.caption = "In the puddle, {commentary.describe_result(line.now)}"
+  scenes + [scene, Scene { ..played, caption: "" }]
+}
+
+fn expect_to_see(view: View, scene: Scene, drawing: Str) {
+  expect view.stage(:tower) == stage_for(drawing, scene.tower)
+  expect view.stage(:puddle) == stage_for(drawing, scene.puddle)
+  for setting in Setting.all {
+    expect view.neckties(setting) == List.filled(scene.tower.clerk_count(), true)
+  }
+}
+
+fn expect_faithful(drawing: Str, review: Review) {
+  scenes = storyboard(Model.new(drawing, review.history.start.building.closing), review)
+  views = watch(replay.svg(review))
+  expect views.map(view => view.caption()) == scenes.map(scene => scene.caption)
+  for i, view in views { expect_to_see(view, scenes[i], drawing) }
+}
+
+fn reviewed(drawing: Str, closing: Closing, moves: Str, capacity: Int = 100_000) -> Review {
+  Review.new(notation.play_written(Game.new(Plan.parse(drawing, closing)), moves), capacity)
+}
+
+test "a replay shows a written game" {
+  (drawing, closing, moves) = each(
+    ("pc//_^", 12, ""),
+    ("pc//_^", 12, "abe-down"),
+    ("pc//_^", 12, "abe-down wes-up abe-off wes-off"),
+    ("ppcc/_^/_^", 3, "abe-up wes-up bob-up"),                        // a blunder at closing time
+    ("ppcc/_^/_^", 4, "abe-up wes-down abe-off wes-off"),             // a tie
+    ("_^/_/pc^/pc", 20, "bob-up xan-down abe-down xan-off abe-off"),  // a squeeze
+  )
+  expect_faithful(drawing, reviewed(drawing, Closing(closing), moves))
+}
+
+fn random_review(drawing: Str, closing: Closing, capacity: Int, edit rng: random.Rng) -> Review {
+  var history = History.new(Game.new(Plan.parse(drawing, closing)))
+  while rng.choice(history.now.moves()) is some(move) { history.play(move) }
+  Review.new(history, capacity)
+}
+
+test "a replay shows a random game, on any plan" (seed: u32) {
+  var rng = random.new(seed)
+  drawing = any_drawing(edit rng)
+  closing = Closing(rng.between(1, 14))
+  expect_faithful(drawing, random_review(drawing, closing, 2000, edit rng))
+}
+
+// Both sides blunder. The game needs two pages of moves, and so does its first winning line.
+fn long_game() -> Review {
+  moves = "bob-up xan-up abe-up wes-up abe-off xan-off bob-off xan-up bob-down wes-off bob-off"
+    + " xan-off bob-down xan-down bob-off xan-off bob-up xan-up bob-off xan-off"
+  reviewed(Office.annex.drawing, 20, moves)
+}
+
+test "a replay shows a long game, with blunders by both sides" {
+  review = long_game()
+  expect review.judgments.filter_map(j => if j is :oops(line) { line.turns.size } else { none })
+    == [13, 5, 3]
+  expect_faithful(Office.annex.drawing, review)
+}
+
+test "a replay shows the largest plan" {
+  var rng = random.new(3)
+  drawing = "ppppcccc/////_^/_^/_^/_^"
+  expect_faithful(drawing, random_review(drawing, 40, 2000, edit rng))
+}
+
+test "riders stay inside their cabins while the loop advances" {
+  review = long_game()
+  (picture, timing) = (Picture.parse(replay.svg(review)), Schedule.new(review))
+  for i, turn in review.history.turns {
+    (from, to) = (step_end(timing.turns[i]), advance_end(timing.turns[i]))
+    riders = turn.after().roster.count(clerk => clerk.place is :cabin(_))
+    for tenth in 1..10 {
+      view = View.new(picture, F64(from + (to - from) * tenth / 10))
+      expect view.riders(:tower) == riders and view.riders(:puddle) == riders
+    }
+  }
+}
