@@ -1,6 +1,7 @@
 // Watches a replay and says what it shows, from the SVG alone. It calls none of the code that times
 // or lays out a replay, and goes by what a person would: colors, floor numbers and furniture.
 import ../game { Place, Team }
+import ./lettering
 import ./viewer { Mark, Picture }
 
 const violet = "#8a63ff"
@@ -31,10 +32,12 @@ pub data Stage { floors: Int, desks: List<Desk>, figures: List<Figure> }
 pub type View { marks: List<Mark> }
 
 pub fn View.new(picture: Picture, time: F64) -> View {
-  // What's beyond the picture's edge can't be seen.
-  View {
-    marks: picture.marks_at(time).filter(m => 0.0 <= m.x() <= 1500.0 and 0.0 <= m.y() <= 1200.0),
-  }
+  View { marks: picture.marks_at(time).filter(is_in_frame) }
+}
+
+// A rect's origin is only its corner, so that may be outside.
+fn is_in_frame(mark: Mark) -> Bool {
+  mark.tag == "rect" or (0.0 <= mark.x() <= 1500.0 and 0.0 <= mark.y() <= 1200.0)
 }
 
 // The words between the street and the puddle.
@@ -147,3 +150,113 @@ pub fn View.riders(self, setting: Setting) -> Int {
   cabins = marks.filter(is_cabin)
   marks.count(mark => mark.tag == "use" and cabins.any(cabin => cabin.surrounds(mark)))
 }
+
+// Something to read: a text, a neon sign, a bulb that's lit (*) or dark (o), or a dot (.).
+data Item { x: F64, y: F64, words: Text, color: Str }
+
+// The tubes of each letter, learned by looking at a sign that has them all.
+fn alphabet() -> Map<Text, Text> {
+  letters = "ACEHIKLNOPRSTVWY "
+  svg = "<svg>" + lettering.sign(letters, 100).into_text() + "</svg>"
+  picture = Picture.parse(svg)
+  var shapes = Map<Text, Text>()
+  for i, tube in picture.marks_at(0.0).filter(is_tube) { shapes[tube.shape] = letters[i..i + 1] }
+  shapes
+}
+
+// A letter is 100 high, and belongs to the same sign as the one before it if it's next to that one.
+fn signs(marks: [Mark]) -> List<Item> {
+  shapes = alphabet()
+  letters = marks.filter(mark => is_tube(mark) and shapes.has(mark.shape))
+  var found = List<Item>()
+  for i, letter in letters {
+    if i == 0 or distance(letters[i - 1], letter) > 100.0 * letter.matrix.a.abs() {
+      y = letter.y() + 50.0 * letter.matrix.d
+      found.push(Item { x: letter.x(), y, words: "", color: letter.color })
+    }
+
+    // Keep x in the middle of the sign.
+    edit sign = found[found.size - 1]
+    sign.words.add(shapes[letter.shape])
+    sign.x += (letter.x() - sign.x) / F64(sign.words.size)
+  }
+
+  found
+}
+
+fn lamp(mark: Mark) -> Item? {
+  (start, some(arc)) = mark.shape.trim_prefix("M").cut('a') else return none
+  words = if arc.starts_with("11 11 ") and mark.fill == "currentColor" {
+    "*"
+  } else if arc.starts_with("11 11 ") and mark.stroke == "currentColor" and mark.is_faint {
+    "o"
+  } else if arc.starts_with("3 3 ") and is_tube(mark) {
+    "."
+  } else {
+    return none
+  }
+
+  (x, y) = start.cut(' ')
+  Item {
+    x: mark.x() + (try x.to_float()),
+    y: mark.y() + (try y?.to_float()),
+    words,
+    color: mark.color,
+  }
+}
+
+// The parts of the picture that have something to read.
+pub table Region | left: F64 | right: F64 | top: F64 | bottom: F64 {
+  scoreboard     | 35.0      | 335.0      | 330.0    | 690.0
+  move_list      | 1165.0    | 1465.0     | 30.0     | 690.0
+  puddle_left    | 0.0       | 340.0      | 800.0    | 1200.0
+  puddle_right   | 1165.0    | 1500.0     | 800.0    | 1200.0
+}
+
+// Reads a region line by line. What's in a team's color follows its name, as in "pink:abe-up".
+pub fn View.read(self, region: Region) -> List<Text> {
+  marks = @marks_in(:tower)
+  texts = marks.filter(mark => mark.tag == "text").map(mark => {
+    Item { x: mark.x(), y: mark.y(), words: mark.shape.replace("&#39;", "'"), color: mark.fill }
+  })
+
+  items = (texts + signs(marks) + marks.filter_map(lamp)).filter(item => {
+    region.left < item.x < region.right and region.top < item.y < region.bottom
+  })
+
+  var rows = List<List<Item>>()
+  for item in items.sorted_by(item => item.y) {
+    if rows.is_empty() or item.y - rows[rows.size - 1][0].y > 10.0 { rows.push([]) }
+    rows[rows.size - 1].push(item)
+  }
+
+  rows.map(row => row.sorted_by(item => item.x).map(spell).join(" "))
+}
+
+fn spell(item: Item) -> Text {
+  if team_in(item.color) is some(team) { "{team.name}:{item.words}" } else { item.words }
+}
+
+// The large signs in the middle.
+pub fn View.banners(self) -> List<Text> {
+  signs(@marks_in(:tower)).filter(sign => 340.0 < sign.x < 1165.0).map(spell)
+}
+
+// Returns the names of the clerks who have a red ring around them.
+pub fn View.ringed(self) -> List<Text> {
+  marks = @marks_in(:tower)
+  rings = marks.filter(
+    mark => is_tube(mark) and mark.color == "#ff3030" and mark.shape.contains("a52 52")
+  )
+  bodies = marks.filter(mark => mark.tag == "use")
+  figures = @stage(:tower).figures
+  rings.map(ring => {
+    if bodies.find_where(body => distance(body, ring) < 1.0) is some(i) {
+      figures[i].name
+    } else {
+      "nobody"
+    }
+  })
+}
+
+pub fn View.is_puddle_murky(self) -> Bool { @marks_in(:puddle).any(mark => mark.fill == "#0b0a28") }

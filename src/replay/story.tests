@@ -3,7 +3,7 @@
 import random
 import ../building { Closing, Office, Plan }
 import ../commentary
-import ../game { Game, Team }
+import ../game { Game, Move, Team }
 import ../history { History, Turn }
 import ../model { Model, any_drawing }
 import ../notation
@@ -48,7 +48,15 @@ fn figure_for(model: Model, id: Int) -> Figure {
 }
 
 // How things should stand as a caption ends.
-data Scene { caption: Text, tower: Model, puddle: Model }
+data Scene {
+  caption: Text,
+  tower: Model,
+  puddle: Model,
+  banners: List<Text> = [],
+  ringed: List<Text> = [],
+  puddle_left: List<Text> = [],
+  puddle_right: List<Text> = [],
+}
 
 fn storyboard(start: Model, review: Review) -> List<Scene> {
   welcome = "Ride over the top, and you come out upside down."
@@ -63,27 +71,98 @@ fn storyboard(start: Model, review: Review) -> List<Scene> {
 
   result = commentary.describe_result(review.history.now)
   caption = "{result} {commentary.describe_unjudged(review) else ""}"
-  scenes + [Scene { ..scenes[scenes.size - 1], caption: caption.trim() }]
+  var finale = Scene { ..scenes[scenes.size - 1], caption: caption.trim() }
+  if finale.tower.winner() is some(team) { finale.banners = [wins(team)] }
+  scenes + [finale]
 }
 
 // The tower waits, while the puddle goes back a move and plays the winning line.
 fn digression(played: Scene, before: Model, blunder: Turn, line: History) -> List<Scene> {
   move = "move {played.tower.turns}, {notation.write_move(blunder.move)}"
   caption = "{before.mover().title} throws away a won game with {move}."
-  var scene = Scene { ..played, caption, puddle: before }
+  team = before.mover()
+  var scene = Scene {
+    ..played,
+    caption,
+    puddle: before,
+    banners: ["OOPS"],
+    ringed: [names[blunder.move.clerk]],
+    puddle_left: [
+      "MEANWHILE,",
+      "IN THE PUDDLE...",
+      "{team.name}:what {team.title} should",
+      "{team.name}:have played",
+    ],
+  }
+
   var scenes: List<Scene> = [scene]
   for turn in line.turns {
     scene.caption = "In the puddle, {commentary.describe_turn(turn)}"
+    if scene.puddle_right.size == 9 { scene.puddle_right.clear() }
+    scene.puddle_right.push(row(scene.puddle.turns, turn.move))
     scene.puddle = scene.puddle.after(turn.move)
     scenes.push(scene)
   }
 
-  expect scene.puddle.winner() == before.mover()
+  expect scene.puddle.winner() == team
+  scene.puddle_left.push(wins(team))
   scene.caption = "In the puddle, {commentary.describe_result(line.now)}"
   scenes + [scene, Scene { ..played, caption: "" }]
 }
 
-fn expect_to_see(view: View, scene: Scene, drawing: Str) {
+fn wins(team: Team) -> Text { "{team.name}:{team.name.upper_ascii()} WINS" }
+
+fn row(earlier_moves: Int, move: Move) -> Text {
+  "{earlier_moves + 1} {Team.all[earlier_moves % 2].name}:{notation.write_move(move)}"
+}
+
+fn scoreboard(model: Model, review: Review) -> List<Text> {
+  scores = Team.all.map(team => {
+    bulbs = " {team.name}:*".repeat(model.seated(team))
+      + " {team.name}:o".repeat(model.clerk_count() / 2 - model.seated(team))
+    "{team.name}:{team.name.upper_ascii()}{bulbs}"
+  })
+
+  heading: Text = if model.winner() is none { "WITH PERFECT PLAY" } else { "GAME OVER" }
+  favorite = model.winner() else review.favorite(model.turns)
+  ["CLERKS SEATED", scores[0], scores[1], heading, favorite.map(wins) else "the solver can't say"]
+}
+
+fn clock(turns_left: Int) -> List<Text> {
+  hours = ["9", "10", "11", "12", "1", "2", "3", "4", "5"]
+  since_nine = 8 * 60 - 5 * turns_left
+  time = "{hours[since_nine / 60]}:{(since_nine % 60).zero_pad(2)} {if since_nine < 180 { "AM" } else { "PM" }}"
+  match turns_left {
+    0 => [time, "closing time"]
+    1 => [time, "1 turn to closing"]
+    else => [time, "{turns_left} turns to closing"]
+  }
+}
+
+// The page of moves, each with any OOPS and a dot for the player who then had a won game.
+fn moves_so_far(turns: Int, review: Review) -> List<Text> {
+  var rows = List<Text>()
+  for i in 0..turns {
+    if rows.size == 18 { rows.clear() }
+    var line = row(i, review.history.turns[i].move)
+    if review.judgments[i] is :oops(_) { line.add(" OOPS") }
+    if review.favorite(i + 1) is some(team) { line.add(" {team.name}:.") }
+    rows.push(line)
+  }
+
+  rows
+}
+
+fn expect_to_see(view: View, scene: Scene, drawing: Str, review: Review) {
+  turns = scene.tower.turns
+  expect view.read(:scoreboard) == scoreboard(scene.tower, review)
+  expect view.read(:move_list)
+    == clock(review.history.start.building.closing - turns) + moves_so_far(turns, review)
+  expect view.banners() == scene.banners and view.ringed() == scene.ringed
+  expect view.read(:puddle_left) == scene.puddle_left
+  expect view.read(:puddle_right) == scene.puddle_right
+  expect view.is_puddle_murky() == scene.puddle_left.is_empty()
+
   expect view.stage(:tower) == stage_for(drawing, scene.tower)
   expect view.stage(:puddle) == stage_for(drawing, scene.puddle)
   for setting in Setting.all {
@@ -95,7 +174,7 @@ fn expect_faithful(drawing: Str, review: Review) {
   scenes = storyboard(Model.new(drawing, review.history.start.building.closing), review)
   views = watch(replay.svg(review))
   expect views.map(view => view.caption()) == scenes.map(scene => scene.caption)
-  for i, view in views { expect_to_see(view, scenes[i], drawing) }
+  for i, view in views { expect_to_see(view, scenes[i], drawing, review) }
 }
 
 fn reviewed(drawing: Str, closing: Closing, moves: Str, capacity: Int = 100_000) -> Review {

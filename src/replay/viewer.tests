@@ -96,9 +96,10 @@ pub data Mark {
   color: Str,  // the current color
   fill: Str,
   stroke: Str,
-  clip: Str,         // the innermost clip path
-  matrix: Matrix,    // from around the element's own x and y to the picture
-  size: (F64, F64),  // a rect's width and height
+  clip: Str,               // the innermost clip path
+  matrix: Matrix,          // from around the element's own x and y to the picture
+  is_faint: Bool = false,  // its opacity is under a half
+  size: (F64, F64),        // a rect's width and height
 }
 
 pub fn Mark.x(self) -> F64 { @matrix.e }
@@ -224,6 +225,7 @@ pub fn Picture.marks_at(self, time: F64) -> List<Mark> {
         color: style.color,
         clip: style.clip,
         matrix: style.matrix,
+        is_faint: style.opacity < 0.5,
       })
     }
   }
