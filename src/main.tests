@@ -1,5 +1,7 @@
 // These tests run the real main on a simulated machine.
 import server/scenarios { CommandResult, read_file, run_command, write_file }
+import ./players { play_match }
+import ./replay/spectator
 
 fn with_tool(scene: fn()) { scenarios.run(main, autostart: false, scene) }
 
@@ -85,5 +87,82 @@ test "the replay goes to replay.svg, or where --out says, but never over the mov
     expect run_command("play -b annex -f moves -o ./moves").exit_code == 2
     expect read_file("moves") == "abe-up"
     expect run_command("play -b annex -o missing/replay.svg").exit_code == 3
+  })
+}
+
+test "the saved picture shows the game, and the puddle shows the win that was missed"
+    with scenarios {
+  with_tool(() => {
+    expect run_command("play --plan pc//_^ abe-down wes-up abe-off wes-off").exit_code == 0
+    views = spectator.watch(read_file("replay.svg") else "")
+
+    // The floor that Abe is on in the tower and in the puddle, and then the caption.
+    story = views.map(view => {
+      floors = [view.stage(:tower), view.stage(:puddle)].map(stage => stage.figures[0].floor)
+      "{floors[0]} {floors[1]} {view.caption()}"
+    })
+
+    expect story == [
+      "1 1 Ride over the top, and you come out upside down.",
+      "1 1 Abe steps on, going down.",
+      "1 1 Pink throws away a won game with move 1, abe-down.",
+      "1 2 In the puddle, Abe steps on, going up.",
+      "1 3 In the puddle, Wes steps on, going up.",
+      "1 3 In the puddle, Abe steps off at the desk on 3.",
+      "1 3 In the puddle, Pink wins 1-0.",
+      "1 1 ",
+      "2 2 Wes steps on, going up.",
+      "2 2 Abe steps off on 2.",
+      "2 2 Wes steps off at the desk on 3.",
+      "2 2 Cyan wins 1-0.",
+    ]
+    expect views[0].read(:scoreboard) == [
+      "CLERKS SEATED", "pink:PINK pink:o", "cyan:CYAN cyan:o", "WITH PERFECT PLAY",
+      "pink:PINK WINS",
+    ]
+    expect views[11].read(:scoreboard)
+      == ["CLERKS SEATED", "pink:PINK pink:o", "cyan:CYAN cyan:*", "GAME OVER", "cyan:CYAN WINS"]
+    expect views[2].banners() == ["OOPS"] and views[11].banners() == ["cyan:CYAN WINS"]
+  })
+}
+
+test "match prints and saves the game that its options ask for" with scenarios {
+  with_tool(() => {
+    start = Game.new(Plan.parse(Office.annex.drawing, 15))
+    for (seed, positions) in [(7, 100_000), (8, 300)] {
+      options = "--seed {seed} --positions {positions} --pink boss --cyan intern -o m.svg"
+      result = run_command("match -b annex --closing 15 {options}")
+      review = Review.new(play_match(start, :boss, :intern, u64(seed), positions), positions)
+      expect result == CommandResult { stdout: commentary.reviewed_transcript(review) }
+      expect read_file("m.svg") == replay.svg(review)
+    }
+  })
+}
+
+test "each building has its floors, clerks and closing time, and a plan closes after 32"
+    with scenarios {
+  with_tool(() => {
+    for (options, floors, clerks, turns) in [
+      ("", 5, 6, 24),
+      ("-b annex", 4, 4, 20),
+      ("-b skyscraper", 7, 8, 48),
+      ("--plan pc/_^", 2, 2, 32),
+    ] {
+      expect run_command("play {options}".trim()).exit_code == 0
+      view = spectator.watch(read_file("replay.svg") else "")[0]
+      expect view.stage(:tower).floors == floors and view.stage(:tower).figures.size == clerks
+      expect view.read(:move_list)[1] == "{turns} turns to closing"
+    }
+  })
+}
+
+test "an illegal move leaves the earlier replay alone, and a legal game replaces it"
+    with scenarios {
+  with_tool(() => {
+    write_file("replay.svg", "earlier")
+    expect run_command("play -b annex abe-up wes-off").exit_code == 1
+    expect read_file("replay.svg") == "earlier"
+    expect run_command("play -b annex abe-up").exit_code == 0
+    expect read_file("replay.svg") is some(svg) and svg.starts_with("<svg ")
   })
 }
