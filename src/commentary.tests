@@ -1,4 +1,7 @@
+import random
 import ./building { Closing, Plan }
+import ./game { Move }
+import ./model { Model, any_drawing }
 
 fn played(drawing: Str, moves: Str, closing: Closing = 40) -> History {
   notation.play_written(Game.new(Plan.parse(drawing, closing)), moves)
@@ -34,4 +37,56 @@ test "a result at closing time says how it was decided" {
     "Pink wins 1-0 at closing time.",
     "Pink wins 1-1 at closing time, for getting there first.",
   ]
+}
+
+const names: List<Text> = ["Abe", "Wes", "Bob", "Xan", "Cal", "Yul", "Dov", "Zed"]
+
+// What a turn should say, going by the model.
+fn retold(before: Model, move: Move) -> Text {
+  var after = copy before
+  ejected = after.play(move)
+  leaver = after.clerk(ejected else move.clerk)
+  floor = leaver.floor + 1
+  landed = if leaver.place is :desk {
+    "at the {if leaver.is_upside_down { "ceiling desk" } else { "desk" }} on {floor}"
+  } else {
+    "on {floor}{if leaver.is_upside_down { ", upside down" } else { "" }}"
+  }
+
+  step = match (move.step, ejected) {
+    (:off, _) => "steps off {landed}"
+    (:on(_), some(rider)) => "squeezes in, and {names[rider]} pops out {landed}"
+    (:on(shaft), none) => "steps on, going {shaft.name}"
+  }
+
+  ids = List.filled_by(before.clerk_count(), id => id)
+  flipped = ids.filter(id => before.clerk(id).is_upside_down != after.clerk(id).is_upside_down)
+  crossing = match flipped {
+    [one] => " {names[one]} goes over the top."
+    [one, other] => " {names[one]} and {names[other]} go over the top."
+    else => ""
+  }
+
+  "{names[move.clerk]} {step}.{crossing}"
+}
+
+test "on any plan, a transcript tells what happened in the model" (closing: Closing, seed: u32) {
+  var rng = random.new(seed)
+  drawing = any_drawing(edit rng)
+  var history = History.new(Game.new(Plan.parse(drawing, closing)))
+  var model = Model.new(drawing, closing), told = List<Text>()
+  while rng.choice(model.moves()) is some(move) {
+    told.push(
+      "{model.turns + 1}. {model.mover().title} {notation.write_move(move)} {retold(model, move)}"
+    )
+    history.play(move)
+    model = model.after(move)
+  }
+
+  lines = transcript(history).lines().map(line => line.words().list().join(" "))
+  expect lines[..lines.size - 1] == told
+  winner = model.winner() else panic("the game is over")
+  score = "{model.seated(winner)}-{model.seated(winner.rival())}"
+  expect lines[lines.size - 1].starts_with("{winner.title} wins {score}")
+  expect notation.play_written(history.start, notation.write_moves(history)) == history
 }
