@@ -26,3 +26,12 @@ for building in annex headquarters; do
     if grep 'too hard' out.txt; then exit 1; fi
   done
 done
+
+# Headquarters has too many positions to count. Of all those in its first eight moves, these are
+# among the hardest to solve, led by the very hardest. A quarter of the default memory judges them.
+for moves in 'abe-down xan-down bob-down xan-off bob-off' 'cal-up yul-up abe-down' \
+  'abe-down yul-down cal-down yul-off cal-off' \
+  'cal-down yul-up cal-off wes-down cal-down wes-off cal-off yul-off'; do
+  "$PROGRAM" play --positions 1000000 $moves > out.txt
+  if grep 'too hard' out.txt; then exit 1; fi
+done
