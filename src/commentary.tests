@@ -90,3 +90,35 @@ test "on any plan, a transcript tells what happened in the model" (closing: Clos
   expect lines[lines.size - 1].starts_with("{winner.title} wins {score}")
   expect notation.play_written(history.start, notation.write_moves(history)) == history
 }
+
+test "a reviewed transcript blames each blunderer under his move, and admits what it can't judge" (
+  seed: u32,
+) {
+  var rng = random.new(seed)
+  (drawing, closing) = (any_drawing(edit rng, 5, 3), rng.between(1, 14))
+  var history = History.new(Game.new(Plan.parse(drawing, Closing(closing))))
+  while rng.choice(history.now.moves()) is some(move) { history.play(move) }
+  review = Review.new(history, [1, 30, 10_000][rng.below(3)])
+
+  var expected = List<Text>(), unjudged = 0
+  for i, line in transcript(history).lines() {
+    expected.push(line)
+    match review.judgments.get(i) {
+      some(:oops(better)) => {
+        team = ["Pink", "Cyan"][i % 2]
+        expected.push("    OOPS! {team} had a win: {notation.write_moves(better)}")
+      }
+      some(:unknown) => unjudged = i + 1
+      some(:stands(_)) | none => {}
+    }
+  }
+
+  if unjudged == 1 { expected.push("Move 1 was too hard to judge.") }
+  if unjudged > 1 { expected.push("Moves 1-{unjudged} were too hard to judge.") }
+  expect reviewed_transcript(review) == expected.join("\n") + "\n"
+}
+
+test "a single move that can't be judged is reported" {
+  expect describe_unjudged(Review.new(played("pc//_^", "abe-down"), 1))
+    == "Move 1 was too hard to judge."
+}

@@ -60,6 +60,13 @@ pub fn watch(svg: Str) -> List<View> {
   views
 }
 
+// Returns a view from between each two changes.
+pub fn watch_closely(svg: Str) -> List<View> {
+  picture = Picture.parse(svg)
+  times = picture.switches()
+  List.filled_by(times.size - 1, i => View.new(picture, (times[i] + times[i + 1]) / 2.0))
+}
+
 pub type Setting = tower | puddle
 
 fn View.marks_in(self, setting: Setting) -> List<Mark> {
@@ -115,8 +122,9 @@ pub fn View.stage(self, setting: Setting) -> Stage {
 
   // A clerk is drawn as his pose, and then his name.
   var figures = List<Figure>(), bodies = List<Mark>()
-  for mark in marks {
-    if mark.tag == "use" { bodies.push(mark) }
+  for i, mark in marks {
+    is_drawn = marks.get(i + 1) is some(limb) and limb.tag == "path" and distance(limb, mark) < 1.0
+    if mark.tag == "use" and is_drawn { bodies.push(mark) }
     if mark.tag != "text" or bodies.is_empty() { continue }
     body = bodies[0]
 
@@ -152,7 +160,7 @@ pub fn View.riders(self, setting: Setting) -> Int {
 }
 
 // Something to read: a text, a neon sign, a bulb that's lit (*) or dark (o), or a dot (.).
-data Item { x: F64, y: F64, words: Text, color: Str }
+data Item { x: F64, y: F64, words: Text, color: Str, height: F64 = 0.0 }
 
 // The tubes of each letter, learned by looking at a sign that has them all.
 fn alphabet() -> Map<Text, Text> {
@@ -172,7 +180,13 @@ fn signs(marks: [Mark]) -> List<Item> {
   for i, letter in letters {
     if i == 0 or distance(letters[i - 1], letter) > 100.0 * letter.matrix.a.abs() {
       y = letter.y() + 50.0 * letter.matrix.d
-      found.push(Item { x: letter.x(), y, words: "", color: letter.color })
+      found.push(Item {
+        x: letter.x(),
+        y,
+        words: "",
+        color: letter.color,
+        height: 100.0 * letter.matrix.d,
+      })
     }
 
     // Keep x in the middle of the sign.
@@ -240,6 +254,10 @@ fn spell(item: Item) -> Text {
 // The large signs in the middle.
 pub fn View.banners(self) -> List<Text> {
   signs(@marks_in(:tower)).filter(sign => 340.0 < sign.x < 1165.0).map(spell)
+}
+
+pub fn View.oops_height(self) -> F64? {
+  signs(@marks_in(:tower)).first_where(sign => sign.words == "OOPS")?.height
 }
 
 // Returns the names of the clerks who have a red ring around them.

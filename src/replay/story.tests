@@ -10,7 +10,7 @@ import ../notation
 import ../review { Review }
 import ./replay
 import ./schedule { Schedule, advance_end, step_end }
-import ./spectator { Desk, Figure, Setting, Stage, View, watch }
+import ./spectator { Desk, Figure, Setting, Stage, View, watch, watch_closely }
 import ./viewer { Picture }
 
 const names: List<Text> = ["Abe", "Wes", "Bob", "Xan", "Cal", "Yul", "Dov", "Zed"]
@@ -172,7 +172,9 @@ fn expect_to_see(view: View, scene: Scene, drawing: Str, review: Review) {
 
 fn expect_faithful(drawing: Str, review: Review) {
   scenes = storyboard(Model.new(drawing, review.history.start.building.closing), review)
-  views = watch(replay.svg(review))
+  svg = replay.svg(review)
+  expect svg.contains("{commentary.describe_result(review.history.now)}</title>")
+  views = watch(svg)
   expect views.map(view => view.caption()) == scenes.map(scene => scene.caption)
   for i, view in views { expect_to_see(view, scenes[i], drawing, review) }
 }
@@ -237,4 +239,31 @@ test "riders stay inside their cabins while the loop advances" {
       expect view.riders(:tower) == riders and view.riders(:puddle) == riders
     }
   }
+}
+
+test "a bulb is lit exactly while a clerk is seen at a desk" {
+  squeeze = reviewed("_^/_/pc^/pc", 20, "bob-up xan-down abe-down xan-off abe-off")
+  for view in watch_closely(replay.svg(each(squeeze, long_game()))) {
+    board = view.read(:scoreboard).join(" ")
+    seated = view.stage(:tower).figures.filter(figure => figure.place is :desk)
+    for team in Team.all {
+      expect board.count("{team.name}:*") == seated.count(figure => figure.team == team)
+    }
+  }
+}
+
+test "each blunder gets a huge OOPS, and it never shows during the real game" {
+  var blamed = Set<Text>()
+  for view in watch_closely(replay.svg(long_game())) {
+    height = view.oops_height() else continue
+    caption = view.caption()
+    expect caption.contains("throws away") or caption.starts_with("In the puddle")
+    if height > 300.0 { _ = blamed.add(caption) }
+  }
+
+  expect blamed.keys() == [
+    "Pink throws away a won game with move 1, bob-up.",
+    "Cyan throws away a won game with move 4, wes-up.",
+    "Pink throws away a won game with move 13, bob-down.",
+  ]
 }

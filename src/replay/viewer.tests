@@ -148,10 +148,10 @@ fn Element.new(tag: Str, attributes: Map<Str, Str>, text: Str) -> Element {
 }
 
 // The first element is the `svg`.
-pub type Picture { elements: List<Element> }
+pub type Picture { elements: List<Element>, by_id: Map<Str, Int> }
 
 pub fn Picture.parse(svg: Str) -> Picture {
-  var elements = List<Element>(), open = List<Int>()
+  var elements = List<Element>(), open = List<Int>(), by_id = Map<Str, Int>()
   for piece in svg.trim_prefix("<").split('<') {
     (inside, some(text)) = piece.cut('>') else panic("a tag isn't closed")
     if inside.starts_with("/") {
@@ -174,10 +174,11 @@ pub fn Picture.parse(svg: Str) -> Picture {
 
     if not open.is_empty() { elements[parent].children.push(elements.size) }
     if not inside.ends_with("/") { open.push(elements.size) }
+    if attributes.get("id") is some(id) { by_id[id] = elements.size }
     elements.push(Element.new(tag, attributes, text))
   }
 
-  Picture { elements }
+  Picture { elements, by_id }
 }
 
 // Returns each time at which something appears or disappears, and then the end of the loop.
@@ -219,6 +220,7 @@ pub fn Picture.marks_at(self, time: F64) -> List<Mark> {
 
     if not is_shown or style.opacity < 0.1 { continue }
     for child in element.children.reversed() { waiting.push((child, style)) }
+    if element.mark.tag == "use" { waiting.push((@by_id[element.mark.shape[1..]], style)) }
     if element.mark.tag is not "g" | "svg" {
       marks.push(Mark {
         ..element.mark,
