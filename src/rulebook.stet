@@ -82,7 +82,6 @@ pub proof fn the_most_seated_wins(game: Game, team: Team, other: Team) {
     game.winner() == team
   }
 
-  a_game_ends_when_the_rules_say(game)
   the_seated_are_counted(game, team)
   the_seated_are_counted(game, other)
 }
@@ -92,9 +91,7 @@ pub proof fn cyan_wins_if_nobody_sits_down(game: Game) {
     game.winner() == :cyan
   }
 
-  a_game_ends_when_the_rules_say(game)
   the_seated_are_counted(game, :pink)
-  the_seated_are_counted(game, :cyan)
 }
 
 // The winner of a tie had that many seated at a time when the loser still had fewer. Nobody leaves
@@ -134,7 +131,6 @@ proof fn led_first(history: History, turns: Int, other: Team) {
 
   if turns > 0 {
     turn = history.turns[turns - 1]
-    prove game == turn.before.after(turn.move)
     a_turn_seats_at_most_one(turn.before, turn.move)
     the_lead_changes_only_by_overtaking(turn.before, turn.move)
     if turn.before.leader == game.leader { led_first(history, turns - 1, other) }

@@ -97,8 +97,6 @@ pub proof fn one_clerk_a_side_is_small(game: Game) {
           positions[i] == positions[j]
         }
       }
-    } by {
-      numbers_differ(game, positions[i], positions[j])
     }
 
     pigeonhole_in_range(positions, position => position_number(position), 0, position_numbers)
@@ -143,17 +141,5 @@ proof fn the_rest_is_unchanged(game: Game, position: Game) {
     if leads_to(game.after(move), position) { differs_only_in_play(game, position) }
   } by {
     the_rest_is_unchanged(game.after(move), position)
-  }
-}
-
-proof fn numbers_differ(game: Game, one: Game, other: Game) {
-  require game.building.team_size == 1
-  require differs_only_in_play(game, one), differs_only_in_play(game, other)
-  claim if position_number(one) == position_number(other) { one == other }
-
-  if position_number(one) == position_number(other) {
-    prove clerk_number(one.roster[1]) == clerk_number(other.roster[1])
-    prove clerk_number(one.roster[0]) == clerk_number(other.roster[0])
-    prove one.roster[0] == other.roster[0] and one.roster[1] == other.roster[1]
   }
 }

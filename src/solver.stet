@@ -229,7 +229,6 @@ fn Solver.score(edit self, game: Game) -> Int {
 
   loop {
     decreases @known.size
-    invariant never_runs_out(old self, self, game, true)
 
     is_fresh = @known.is_empty()
     return @deepen(game) catch e {
@@ -306,14 +305,12 @@ proof fn best_move_keeps_ending(game: Game, move: Move, score: Int) {
 
   next = game.after(move)
   prove is_score(next, -score)
-  score_tells_turn(game, score)
   score_tells_turn(next, -score)
   end = game.building.closing + 1 - if score > 0 { score } else { -score }
   prove every last_turn: Int {
     if is_quickest_win(next, rightful_winner(next), last_turn) { last_turn == end }
   } by {
     later_is_easier(next, rightful_winner(next), last_turn, end - 1)
-    later_is_easier(next, rightful_winner(next), end, last_turn - 1)
   }
 }
 
