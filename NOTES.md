@@ -14,7 +14,8 @@
 3. A cabin holds two, and a third squeezing in ejects the earliest rider onto that floor.
 4. Every game ends, with a winner, and nobody is left without a move before then.
 5. When the solver says who wins, it's right.
-6. OOPS means that a won game was thrown away, and it comes with a legal line that wins.
+6. OOPS means that a won game was thrown away, and it comes with a legal line that wins. On a small
+   building every move is judged, so none is missed.
 7. The same seed plays the same match, and the replay shows the game that was played.
 
 ## Other rules

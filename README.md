@@ -36,7 +36,7 @@ It exits with 1 for a bad move, 2 for other bad input, 3 if the replay can't be 
 | `--building` | Floors | Clerks each | Turns | The solver |
 |-|-|-|-|-|
 | annex | 4 | 2 | 20 | judges every move, at once |
-| headquarters, the default | 5 | 3 | 24 | judges every move, in about a second |
+| headquarters, the default | 5 | 3 | 24 | has judged every move tried, in about a second |
 | skyscraper | 7 | 4 | 48 | can't reach the opening, and a match takes about 20 seconds |
 
 Draw your own with `--plan`, from the ground up, with `/` between floors: `p` and `c` are clerks, `_`
@@ -48,23 +48,51 @@ beyond its reach are reported as too hard to judge and get no OOPS, and there th
 go by hunches.
 
 ## What's proved
-For every building and every game:
-- Every clerk is always on a floor that exists: on its landing, in one of its cabins or at one of its
-  desks. No two share a desk, and nobody who is seated ever moves.
+For every building and every game. src/rulebook.stet states the rules without using the game's code.
+- Clerks start upright, where the plan puts them. Every clerk is always on a floor that exists: on its
+  landing, in one of its cabins or at one of its desks. No two share a desk, and nobody who is seated
+  ever moves.
+- The players alternate, and the moves that are allowed are exactly those of rule 2.
 - A turn flips exactly the clerks who cross the top. Riders move one stop, and those who wait stay put.
 - A cabin never holds three. A third ejects the earlier of the two onto that floor, and whoever leaves
   a cabin sits down exactly when there's a free desk that's his way up.
-- Every move brings closing time one turn nearer, no game goes past it, and there's a legal move
-  until the game is over.
-- Whenever the solver names a winner, that player can force a win, and its line ends in that win.
+- Every move brings closing time one turn nearer, and there's a legal move until the game is over.
+  That's exactly when a team is seated or the office closes.
+- The seated are counted correctly, and the winner is the one that rule 6 names, ties included.
+- Whenever the solver names a winner, that player can force a win by those rules. Its line ends in
+  that win, on the earliest turn that can be forced against the best defense.
 - Among the moves that are judged, OOPS goes to exactly those that turn a won game into a lost one.
-  Each comes with a legal line from just before that move, which the player who blundered wins.
+  Each comes with such a line from just before that move, which the player who blundered wins.
+- A move is always judged if fewer unfinished positions can arise from just before it than the solver
+  may remember. So is every move after one that's judged. In a game that's as small as that from its
+  start, the solver always answers, and a boss who starts with a won game wins it.
+- With the default memory, every game with one clerk a side is that small, whatever its plan and
+  closing time.
+- A match uses no clock, and no randomness but its seed's. Neither it nor a review loops forever.
 
-A move is checked against the rules each time that it's played. These are only tested: which moves
-count as legal, counting the seated clerks and breaking ties, reading plans and moves, that the
-solver's line is the quickest win against the longest defense, that the two small buildings are within
-its reach, that a seed repeats, the transcript, and that the replay shows what was played. Random
-games are also compared with a separate model of the rules, and the solver with plain minimax.
+### Where the proofs stop
+- **The annex is counted.** A search that's proved to miss nothing finds 337,461 positions, so no OOPS
+  is missed there. A test runs that count, for the usual closing time only.
+- **Headquarters is only tested.** It has too many positions for that argument, and relies on the
+  search skipping most of them. Each of the 260,138 positions in its first eight moves was solved
+  once, and the hardest took 805,710 of the default 4 million. A script tries the hardest of those,
+  and some random games. Other plans with two or more clerks a side may have unjudged openings, and
+  the transcript then says so.
+- **The proofs begin at a plan and a list of moves, and end at a review.** Reading drawings, moves and
+  options is only tested, including which floors have desks. So are the transcript and the picture.
+- **They don't rule out a panic.** That a move which is played is legal, including a computer
+  player's, is checked at run time.
+
+## What's tested
+- **The rules, the solver and the transcript** are compared with a separate model, src/model.tests,
+  which reads the drawing and lists the legal moves by itself. The rules are tried on random plans of
+  every size, and on every short game of a few small plans. The solver is compared with plain minimax.
+- **The picture** is played by a small SVG viewer, for written and random games. At the end of each
+  caption, what it shows is compared with the model and the review: each clerk's floor, place and way
+  up in the tower and in the puddle, the desks, bulbs, clock, moves and signs, OOPS and its ring. No
+  test uses a real browser, or checks the colors of captions, the shapes of letters or the scenery.
+- **The command** is run on a simulated machine, and by the scripts in test/, which also check that
+  a seed repeats and that the SVG is well formed.
 
 ## As a library
 Only src/main.stet reads or writes anything.
@@ -75,3 +103,4 @@ Only src/main.stet reads or writes anything.
 | solver, review | Perfect play, and the search for blunders |
 | notation, players | Written moves and seeded matches |
 | commentary, replay/ | The transcript and the SVG |
+| rulebook, reach, small_games | Proofs about the rules, and about which games the solver can reach |
