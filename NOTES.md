@@ -28,4 +28,5 @@
 - Once a match's solver has run out of memory, its players use a twentieth of `--positions`. So the
   same seed may play another match with another `--positions`.
 - An illegal move stops `play` before anything is saved. Otherwise an earlier replay is overwritten,
-  but the file of moves never is.
+  but the file of moves never is, even if it's redirected to standard input. Moves that come through
+  a pipe can't be traced to their file.

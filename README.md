@@ -92,7 +92,7 @@ For every building and every game. src/rulebook.stet states the rules without us
   up in the tower and in the puddle, the desks, bulbs, clock, moves and signs, OOPS and its ring. No
   test uses a real browser, or checks the colors of captions, the shapes of letters or the scenery.
 - **The command** is run on a simulated machine, and by the scripts in test/, which also check that
-  a seed repeats and that the SVG is well formed.
+  a seed repeats, that the SVG is well formed and that it never replaces the file of moves.
 
 ## As a library
 Only src/main.stet reads or writes anything.

@@ -92,9 +92,15 @@ fn replay_path(out: cli.File?) -> Path {
   if out is some(file) { file.path() } else { "replay.svg" }
 }
 
-fn refuse_to_overwrite(moves: Path, out: Path) {
-  is_same = io.is_same_file(moves, out) catch e { fail Stop { exit_code: 2, message: "{e}" } }
-  if is_same {
+// Standard input counts too, since it may be redirected from a file. Only a regular file can be
+// lost, so a terminal may be both the input and the output.
+fn refuse_to_overwrite(moves: cli.FileOrDash, out: Path) {
+  source: Path = moves.path() else "/dev/stdin"
+  is_at_risk = (io.stat(source)?.kind == :file and io.is_same_file(source, out)) catch e {
+    fail Stop { exit_code: 2, message: "{e}" }
+  }
+
+  if is_at_risk {
     fail Stop { exit_code: 2, message: "the replay would overwrite the file of moves" }
   }
 }
@@ -131,7 +137,7 @@ fn run(options: Options) {
     :play(moves, play) => {
       out = replay_path(play.out)
       history = read_game(start, play.file, moves)
-      if play.file?.path() is some(source) { refuse_to_overwrite(source, out) }
+      if play.file is some(source) { refuse_to_overwrite(source, out) }
       present(history, options.positions, out)
     }
     :seeded(setup) => {

@@ -45,4 +45,7 @@ done
 command='play -f - -o /dev/null < /dev/null'
 eval "$command" > /dev/null || fail "didn't play"
 
+command='cat original | play -f -'
+eval "$command" | grep -q wes-up || fail "didn't play"
+
 [ $failures = 0 ]
