@@ -139,6 +139,14 @@ test "match prints and saves the game that its options ask for" with scenarios {
   })
 }
 
+test "a boss who couldn't solve the opening still keeps a win that's within reach" with scenarios {
+  with_tool(() => {
+    result = run_command("match -b annex --seed 107 --positions 532 --pink boss --cyan intern")
+    expect result.exit_code == 0 and result.stdout.contains("too hard to judge")
+    expect not result.stdout.contains("OOPS! Pink")
+  })
+}
+
 test "each building has its floors, clerks and closing time, and a plan closes after 32"
     with scenarios {
   with_tool(() => {
