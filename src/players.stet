@@ -1,9 +1,9 @@
 // Computer players, and seeded matches between them.
 import random
 import ./game { Game, Move }
-import ./history { History }
+import ./history { History, Turn }
 import ./reach { is_small, leads_to, still_within }
-import ./solver { Capacity, Solver, rightful_winner }
+import ./solver { Capacity, Solver, has_same_ending, rightful_winner }
 
 // A slip is a move that's picked at random.
 pub table Player | slip_percent: Int {
@@ -25,6 +25,9 @@ pub fn play_match(start: Game, pink: Player, cyan: Player, seed: u64, capacity: 
   spec is_sure =
     is_small(start, capacity) and (if favorite is :pink { pink } else { cyan }) is :boss
   claim if is_sure { result.now.winner() == favorite }
+
+  // In any building, a boss plays a best move wherever what can follow fits in memory.
+  claim every turn in result.turns { is_fit_for_a_boss(turn, pink, cyan, capacity) }
 
   var history = History.new(start), rng = random.new(seed), solver = Solver.new(capacity)
   while not history.now.is_over() {
@@ -55,6 +58,14 @@ pub fn play_match(start: Game, pink: Player, cyan: Player, seed: u64, capacity: 
   }
 
   history
+}
+
+spec fn is_fit_for_a_boss(turn: Turn, pink: Player, cyan: Player, capacity: Capacity) -> Bool {
+  player = if turn.before.mover() is :pink { pink } else { cyan }
+  if player is :boss and is_small(turn.before, capacity) {
+    rightful_winner(turn.after()) == rightful_winner(turn.before)
+      and has_same_ending(turn.before, turn.after())
+  }
 }
 
 fn any_move(game: Game, edit rng: random.Rng) -> Move {

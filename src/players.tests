@@ -1,4 +1,5 @@
-import ./building { Office, Plan }
+import ./building { Closing, Office, Plan }
+import ./model { any_drawing }
 import ./notation
 
 fn annex() -> Game { Game.new(Plan.parse(Office.annex.drawing, 14)) }
@@ -19,4 +20,21 @@ test "the boss never loses a won game" (rival: Player, seed: u64) {
 
 test "without the solver, the boss still beats an intern on hunches" {
   expect play_match(annex(), :intern, :boss, each(1, 2, 3), 1).now.winner() == :cyan
+}
+
+// The solver reaches many positions that aren't small enough for play_match's claim.
+test "on any plan and with any memory, a boss plays as the solver would wherever it can answer" (
+  seed: u32,
+  rival: Player,
+) {
+  var rng = random.new(seed)
+  start = Game.new(Plan.parse(any_drawing(edit rng, 6, 3), Closing(rng.between(6, 14))))
+  capacity = rng.between(1, 600)
+  players = if rng.chance(0.5) { [Player.boss, rival] } else { [rival, :boss] }
+  for i, turn in play_match(start, players[0], players[1], u64(seed), capacity).turns {
+    if players[i % 2] is not :boss { continue }
+    var solver = Solver.new(capacity)
+    best = solver.best_move(turn.before) catch _ { continue }
+    expect best == turn.move
+  }
 }
