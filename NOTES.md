@@ -25,8 +25,8 @@
 - The loop advances after the last move too, so a rider may go over the top as the game ends.
 - A win that's only delayed isn't an OOPS, and nor is any move in a game that's already lost.
 - A game is judged from its end, and stops being judged at the first position that's too large.
-- Once a match's solver has run out of memory, its players use a twentieth of `--positions`. So the
-  same seed may play another match with another `--positions`.
+- A computer player searches afresh at each move, as `solve` would, and goes by a hunch only if that
+  fails. So the same seed may play another match with another `--positions`.
 - An illegal move stops `play` before anything is saved. Otherwise an earlier replay is overwritten,
   but the file of moves never is, even if it's redirected to standard input. Moves that come through
   a pipe can't be traced to their file.

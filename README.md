@@ -37,7 +37,7 @@ It exits with 1 for a bad move, 2 for other bad input, 3 if the replay can't be 
 |-|-|-|-|-|
 | annex | 4 | 2 | 20 | judges every move, at once |
 | headquarters, the default | 5 | 3 | 24 | has judged every move tried, in about a second |
-| skyscraper | 7 | 4 | 48 | can't reach the opening, and a match takes about 20 seconds |
+| skyscraper | 7 | 4 | 48 | can't reach the opening, and a match takes about half a minute |
 
 Draw your own with `--plan`, from the ground up, with `/` between floors: `p` and `c` are clerks, `_`
 is a desk and `^` is a ceiling desk. It can have 2 to 9 floors and 1 to 4 clerks a side. It closes
@@ -66,6 +66,7 @@ For every building and every game. src/rulebook.stet states the rules without us
 - A move is always judged if fewer unfinished positions can arise from just before it than the solver
   may remember. So is every move after one that's judged. In a game that's as small as that from its
   start, the solver always answers, and a boss who starts with a won game wins it.
+- In any building, a boss plays a best move in every position that's as small as that.
 - With the default memory, every game with one clerk a side is that small, whatever its plan and
   closing time.
 - A match uses no clock, and no randomness but its seed's. Neither it nor a review loops forever.

@@ -29,30 +29,21 @@ pub fn play_match(start: Game, pink: Player, cyan: Player, seed: u64, capacity: 
   // In any building, a boss plays a best move wherever what can follow fits in memory.
   claim every turn in result.turns { is_fit_for_a_boss(turn, pink, cyan, capacity) }
 
-  var history = History.new(start), rng = random.new(seed), solver = Solver.new(capacity)
+  var history = History.new(start), rng = random.new(seed)
   while not history.now.is_over() {
     invariant if is_sure {
-      rightful_winner(history.now) == favorite
-        and leads_to(start, history.now)
-        and solver.has_room_for(start)
+      rightful_winner(history.now) == favorite and leads_to(start, history.now)
     }
 
+    invariant every turn in history.turns { is_fit_for_a_boss(turn, pink, cyan, capacity) }
     decreases history.now.turns_left()
 
     game = history.now
     player = if game.mover() is :pink { pink } else { cyan }
     slips = rng.below(100) < player.slip_percent
-    move = if slips {
-      any_move(game, edit rng)
-    } else {
-      (solver.best_move(game) else panic("the game isn't over")) catch _ {
-        // A large building would fill the whole memory again at every turn, so from now on the
-        // players only take a quick look.
-        solver = Solver.new(capacity.ceil_div(20))
-        hunch(game, edit rng)
-      }
-    }
+    move = if slips { any_move(game, edit rng) } else { careful_move(game, capacity, edit rng) }
 
+    prove leads_to(game, game)
     proof still_within(game, move)
     history.play(move)
   }
@@ -62,10 +53,24 @@ pub fn play_match(start: Game, pink: Player, cyan: Player, seed: u64, capacity: 
 
 spec fn is_fit_for_a_boss(turn: Turn, pink: Player, cyan: Player, capacity: Capacity) -> Bool {
   player = if turn.before.mover() is :pink { pink } else { cyan }
-  if player is :boss and is_small(turn.before, capacity) {
-    rightful_winner(turn.after()) == rightful_winner(turn.before)
-      and has_same_ending(turn.before, turn.after())
+  if player is :boss and is_small(turn.before, capacity) { is_best(turn.before, turn.move) }
+}
+
+// The move wins soonest, or else holds out longest.
+spec fn is_best(game: Game, move: Move) -> Bool {
+  game.allows(move)
+    and rightful_winner(game.after(move)) == rightful_winner(game)
+    and has_same_ending(game, game.after(move))
+}
+
+// Each move gets the whole memory, so a position that was out of reach doesn't affect the next.
+fn careful_move(game: Game, capacity: Capacity, edit rng: random.Rng) -> Move {
+  claim every root: Game {
+    if is_small(root, capacity) and leads_to(root, game) { is_best(game, result) }
   }
+
+  var solver = Solver.new(capacity)
+  (solver.best_move(game) else panic("the game isn't over")) catch _ { hunch(game, edit rng) }
 }
 
 fn any_move(game: Game, edit rng: random.Rng) -> Move {
