@@ -126,6 +126,20 @@ test "the saved picture shows the game, and the puddle shows the win that was mi
   })
 }
 
+test "the scoreboard says who wins from the last position, even if no move was judged"
+    with scenarios {
+  with_tool(() => {
+    for (options, sign) in [
+      ("--plan pc//_^", "pink:PINK WINS"),
+      ("-b annex --positions 200 abe-up", "cyan:CYAN WINS"),
+    ] {
+      expect run_command("play {options}").exit_code == 0
+      views = spectator.watch(read_file("replay.svg") else "")
+      expect views[views.size - 1].read(:scoreboard).last() == sign
+    }
+  })
+}
+
 test "match prints and saves the game that its options ask for" with scenarios {
   with_tool(() => {
     start = Game.new(Plan.parse(Office.annex.drawing, 15))
