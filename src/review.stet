@@ -1,5 +1,5 @@
 // Goes over a game to find the moves that threw away a win.
-import ./game { Team }
+import ./game { Game, Team }
 import ./history { History, Turn }
 import ./reach { earlier_turns_lead_to_later, is_small, leads_to, still_within }
 import ./solver {
@@ -54,6 +54,13 @@ pub fn Review.new(take history: History, capacity: Capacity) -> Review {
     if is_small(turn.before, capacity) { result.judgments[i] is not :unknown }
   }
 
+  // The same goes for saying who has a won game, from the first position to the last.
+  claim every turns in 0..=result.history.turns.size {
+    if is_small(position_after(result.history, turns), capacity) {
+      result.favorite(turns) is not none
+    }
+  }
+
   var solver = Solver.new(capacity)
   var judgments = List.filled(history.turns.size, Judgment.unknown)
   for i, turn in reverse history.turns {
@@ -70,6 +77,10 @@ pub fn Review.new(take history: History, capacity: Capacity) -> Review {
   }
 
   Review { history, judgments }
+}
+
+spec fn position_after(history: History, turns: Size) -> Game {
+  if turns < history.turns.size { history.turns[turns].before } else { history.now }
 }
 
 // Returns who had a won game after this many turns, if that's known.
