@@ -66,7 +66,8 @@ For every building and every game. src/rulebook.stet states the rules without us
 - A move is always judged if fewer unfinished positions can arise from just before it than the solver
   may remember. So is every move after one that's judged. In a game that's as small as that from its
   start, the solver always answers, and a boss who starts with a won game wins it.
-- In any building, a boss plays a best move in every position that's as small as that.
+- In any building, wherever a position is as small as that, a boss plays a best move and the review
+  says who has a won game.
 - With the default memory, every game with one clerk a side is that small, whatever its plan and
   closing time.
 - A match uses no clock, and no randomness but its seed's. Neither it nor a review loops forever.

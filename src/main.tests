@@ -170,7 +170,7 @@ test "each building has its floors, clerks and closing time, and a plan closes a
       ("-b skyscraper", 7, 8, 48),
       ("--plan pc/_^", 2, 2, 32),
     ] {
-      expect run_command("play {options}".trim()).exit_code == 0
+      expect run_command("play --positions 1000 {options}".trim()).exit_code == 0
       view = spectator.watch(read_file("replay.svg") else "")[0]
       expect view.stage(:tower).floors == floors and view.stage(:tower).figures.size == clerks
       expect view.read(:move_list)[1] == "{turns} turns to closing"

@@ -46,14 +46,18 @@ pub proof fn still_within(game: Game, move: Move) {
   }
 }
 
-pub proof fn earlier_turns_lead_to_later(history: History, earlier: Int, later: Int) {
-  require 0 <= earlier <= later < history.turns.size
-  claim leads_to(history.turns[earlier].before, history.turns[later].before)
+pub spec fn position_after(history: History, turns: Size) -> Game {
+  if turns < history.turns.size { history.turns[turns].before } else { history.now }
+}
+
+pub proof fn earlier_positions_lead_to_later(history: History, earlier: Int, later: Int) {
+  require 0 <= earlier <= later <= history.turns.size
+  claim leads_to(position_after(history, earlier), position_after(history, later))
   decreases later
 
   if earlier < later {
-    earlier_turns_lead_to_later(history, earlier, later - 1)
+    earlier_positions_lead_to_later(history, earlier, later - 1)
     turn = history.turns[later - 1]
-    one_more_move(history.turns[earlier].before, turn.before, turn.move)
+    one_more_move(position_after(history, earlier), turn.before, turn.move)
   }
 }

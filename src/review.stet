@@ -1,7 +1,7 @@
 // Goes over a game to find the moves that threw away a win.
-import ./game { Game, Team }
+import ./game { Team }
 import ./history { History, Turn }
-import ./reach { earlier_turns_lead_to_later, is_small, leads_to, still_within }
+import ./reach { earlier_positions_lead_to_later, is_small, leads_to, position_after, still_within }
 import ./solver {
   Capacity, Solver, can_force_win, is_quickest_win, never_runs_out, rightful_winner,
 }
@@ -12,7 +12,11 @@ pub type Judgment =
   | oops(History)  // the mover threw away a won game, which this line would have won
 
 // There's a judgment for each turn.
-pub type Review { pub readonly history: History, pub readonly judgments: List<Judgment> }
+pub type Review {
+  pub readonly history: History,
+  pub readonly judgments: List<Judgment>,
+  outlook: Team?,  // who has a won game after the last move, if that's known
+}
   claim @judgments.size == @history.turns.size
   claim every i in 0..@judgments.size { is_fair(@history.turns[i], @judgments[i]) }
 
@@ -20,6 +24,9 @@ pub type Review { pub readonly history: History, pub readonly judgments: List<Ju
   claim every i in 1..@judgments.size {
     if @judgments[i] is :unknown { @judgments[i - 1] is :unknown }
   }
+
+  claim if @outlook is some(team) { team == rightful_winner(@history.now) }
+  claim if @judgments.last() is some(last) and last is not :unknown { @outlook is not none }
 
 spec fn is_fair(turn: Turn, judgment: Judgment) -> Bool {
   match judgment {
@@ -63,6 +70,11 @@ pub fn Review.new(take history: History, capacity: Capacity) -> Review {
 
   var solver = Solver.new(capacity)
   var judgments = List.filled(history.turns.size, Judgment.unknown)
+  prove every k in 0..=history.turns.size { leads_to(position_after(history, k), history.now) } by {
+    earlier_positions_lead_to_later(history, k, history.turns.size)
+  }
+
+  last = solver.verdict(history.now) catch _ { return Review { history, judgments, outlook: none } }
   for i, turn in reverse history.turns {
     invariant every k in 0..history.turns.size { (judgments[k] is :unknown) == (k < i) }
     invariant every earlier in history.turns[..i] {
@@ -70,17 +82,13 @@ pub fn Review.new(take history: History, capacity: Capacity) -> Review {
     }
 
     prove every k in 0..=i { leads_to(history.turns[k].before, turn.before) } by {
-      earlier_turns_lead_to_later(history, k, i)
+      earlier_positions_lead_to_later(history, k, i)
     }
 
     judgments[i] = judge(edit solver, turn) catch _ { break }
   }
 
-  Review { history, judgments }
-}
-
-spec fn position_after(history: History, turns: Size) -> Game {
-  if turns < history.turns.size { history.turns[turns].before } else { history.now }
+  Review { history, judgments, outlook: last.winner }
 }
 
 // Returns who had a won game after this many turns, if that's known.
@@ -91,23 +99,12 @@ pub fn Review.favorite(self, turns: Size) -> Team? {
     result is not none
   }
 
-  claim if result is some(team) {
-    team == rightful_winner(
-      if turns < @history.turns.size { @history.turns[turns].before } else { @history.now }
-    )
-  }
+  claim if result is some(team) { team == rightful_winner(position_after(@history, turns)) }
 
-  if turns < @judgments.size {
-    return match @judgments[turns] {
-      :unknown => none
-      :stands(team) => team
-      :oops(_) => @history.turns[turns].before.mover()
-    }
-  }
-
-  match @judgments.last() else :unknown {
-    :unknown => @history.now.winner()
+  if turns == @judgments.size { return @outlook }
+  match @judgments[turns] {
+    :unknown => none
     :stands(team) => team
-    :oops(_) => @history.now.mover()
+    :oops(_) => @history.turns[turns].before.mover()
   }
 }
