@@ -12,6 +12,12 @@ test "case, comments and blank lines are ignored" {
   expect play_written(annex(), "").now == annex()
 }
 
+test "a comment ends with its line, however lines end" {
+  ending = each("\n", "\r\n", "\r")
+  lines: List<Text> = ["# an opening", "abe-up # bob-up", "", "wes-down", "abe-off#", ""]
+  expect write_moves(play_written(annex(), lines.join(ending))) == "abe-up wes-down abe-off"
+}
+
 test "a word that isn't a move is refused" {
   word = each("abe", "abe-", "-up", "ann-up", "abe-sideways", "abe-up-up", "é")
   expect play_written(annex(), word) fails BadMove { number: 1, foul: none, .. }
