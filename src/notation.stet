@@ -38,10 +38,10 @@ pub fn BadMove.message(self) -> Text {
   "move {@number}, {@word}: {reason}"
 }
 
-// Plays moves that are separated by white space. A # begins a comment.
+// Plays moves that are separated by white space. A # begins a comment, which ends at LF or CR.
 pub fn play_written(start: Game, text: Str) -> History {
   var history = History.new(start)
-  for line in text.lines() {
+  for line in text.replace("\r", "\n").lines() {
     for word in line.cut('#').0.words() {
       number = history.turns.size + 1
       move = read_move(word) else fail BadMove { number, word, foul: none }
