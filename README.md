@@ -43,9 +43,10 @@ Draw your own with `--plan`, from the ground up, with `/` between floors: `p` an
 is a desk and `^` is a ceiling desk. It can have 2 to 9 floors and 1 to 4 clerks a side. It closes
 after 32 turns, and `--closing` sets any building's limit, from 1 to 96.
 
-The solver remembers up to 4 million positions, in about 300 MB, which `--positions` changes. Moves
-beyond its reach are reported as too hard to judge and get no OOPS, and there the computer players
-go by hunches.
+The solver remembers up to 4 million positions, in about 300 MB, which `--positions` changes. Where a
+position is beyond its reach, the computer players go by hunches. A game is judged from its end, so
+the last move that's beyond its reach and all those before it are reported as too hard to judge, and
+get no OOPS.
 
 ## What's proved
 For every building and every game. src/rulebook.stet states the rules without using the game's code.
@@ -89,6 +90,8 @@ For every building and every game. src/rulebook.stet states the rules without us
 - **The rules, the solver and the transcript** are compared with a separate model, src/model.tests,
   which reads the drawing and lists the legal moves by itself. The rules are tried on random plans of
   every size, and on every short game of a few small plans. The solver is compared with plain minimax.
+- **A boss** is checked to play the solver's move wherever the solver has one, which is far more
+  positions than the proof covers.
 - **The picture** is played by a small SVG viewer, for written and random games. At the end of each
   caption, what it shows is compared with the model and the review: each clerk's floor, place and way
   up in the tower and in the puddle, the desks, bulbs, clock, moves and signs, OOPS and its ring. No
