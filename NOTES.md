@@ -1,21 +1,7 @@
 # Notes
 
 ## Open questions about the spec
-- **May a player pass?** The spec says "stepping one on or off each turn", so no. A player whose
-  last clerk is riding has to step him off, even on the wrong floor.
-- **Whose desks are they?** Nobody's: the first clerk to arrive the right way up takes one.
-- **Does crossing the top again turn a clerk back?** Yes. Passing under the bottom does nothing.
-- **What is a small building?** One whose search fits in the solver's memory, which the user can
-  raise. Beyond that the solver says that it doesn't know, and never guesses.
-- **Should a review go on past a position that's too large?** It doesn't: it works back from the end,
-  stops there, and calls every earlier move too hard to judge, though some may be easy. So in a large
-  game a later move can hide an earlier OOPS. `play -b annex --positions 200 bob-down xan-up bob-off`
-  shows one, and adding `wes-up` hides it. Trying every move would cost about four seconds for each
-  that's really too hard.
-- **Is a perfect boss worth the wait in a large building?** It's taken to be. Each move that's out of
-  reach costs a full search, about four seconds, before the player goes by a hunch.
-- **Should `--out /dev/stdout` print only the picture?** It prints the transcript after it, so the
-  output isn't an SVG file.
+None.
 
 ## Rules that must always hold
 1. No clerk is ever lost: each is on a real landing, in a cabin or at a real desk of his own.
@@ -26,15 +12,45 @@
 6. OOPS means that a won game was thrown away, and it comes with a legal line that wins. On a small
    building every move is judged, so none is missed.
 7. The same seed plays the same match, and the replay shows the game that was played.
+8. In `versus`, hints, mistyped lines, undoing and resuming never change the game: with the same
+   options and the same moves standing, the board and the computer's next move are the same.
+9. The board shows every clerk once, where he really is, and a hint is never wrong.
+10. With `--save`, interrupting the program never loses a move that it has printed and that hasn't
+    been undone.
 
 ## Other rules
+- A player whose last clerk is riding has to step him off, even on the wrong floor.
+- Desks belong to nobody: the first clerk to arrive the right way up takes one.
+- Crossing the top again turns a clerk back. Passing under the bottom does nothing.
+- A small building is one whose search fits in the solver's memory. Beyond that the solver says that
+  it doesn't know, and never guesses.
 - A floor has at most one desk and one ceiling desk. Clerks can't start on a floor with an ordinary
   desk, where they would already be able to sit.
 - Clerks start upright. They're named in order from the ground up, and floors are shown from 1.
 - The loop advances after the last move too, so a rider may go over the top as the game ends.
 - A win that's only delayed isn't an OOPS, and nor is any move in a game that's already lost.
 - A computer player searches afresh at each move, as `solve` would, and goes by a hunch only if that
-  fails. So the same seed may play another match with another `--positions`.
+  fails, which takes about four seconds. So the same seed may play another match with another
+  `--positions`.
 - An illegal move stops `play` before anything is saved. Otherwise an earlier replay is overwritten,
   but the file of moves never is, even if it's redirected to standard input. Moves that come through
   a pipe can't be traced to their file.
+- `--out /dev/stdout` prints the transcript after the picture, so the output isn't an SVG file.
+
+### In `versus`
+- A computer's luck comes from the seed and the moves that stand. So undoing a move and playing it
+  again gets the same reply, but a seed needn't play as it does in `match`.
+- The board lists moves by name, up before down, riders earliest first, and those who wait
+  alphabetically. Its leader is whoever would win if the office closed now.
+- A typed line is one move or one command. Blank lines, surrounding spaces and letter case are
+  ignored, but # doesn't begin a comment. Anything else gets `play`'s complaint, and no new board.
+- A hint covers every legal move or none: if one is beyond the solver's reach, it's too hard to judge.
+- `undo` reaches the moves of a resumed game too. It can't reopen a game that's over.
+- The save file is written as play begins, and after each move and undo. A move that can't be saved
+  isn't printed, and there's then no replay.
+- A save file's first line has to be this game's, exactly, so an empty file is refused. The rest is
+  read as `play` reads it, and its comments are lost when it's written. A finished game isn't written.
+- The save file doesn't record the players, the seed or `--positions`, so they may change on resuming.
+- If two runs share a save file, it holds the whole game of whichever wrote last.
+- Before it begins, `versus` refuses to let the replay overwrite the save file, even one that doesn't
+  exist yet, or a file that's redirected to standard input.
