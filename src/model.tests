@@ -2,7 +2,7 @@
 // spec's words, and calls none of the real code: it reads a drawing and lists its moves by itself.
 import random
 import ./building { Floor }
-import ./game { Clerk, ClerkId, Move, Place, Team }
+import ./game { Clerk, ClerkId, Move, Place, Step, Team }
 
 // It keeps a ring of cabins, each with a queue of riders. The ring starts at the bottom of the up
 // shaft.
@@ -115,6 +115,9 @@ pub fn Model.clerk(self, id: Int) -> Clerk {
   Clerk { floor: Floor(@landings.get(id) else panic("he's lost")), place: :landing, is_upside_down }
 }
 
+// Returns the game as it would be if the office closed now.
+fn Model.closed(self) -> Model { Model { ..self, closing: @turns } }
+
 // The winner has the most clerks seated, or else seated that many first.
 pub fn Model.winner(self) -> Team? {
   (pinks, cyans) = (@seated(:pink), @seated(:cyan))
@@ -124,6 +127,58 @@ pub fn Model.winner(self) -> Team? {
   }
 
   if @sat_down.last() is some(last) and last % 2 == 1 { :pink } else { :cyan }
+}
+
+const names: List<Text> = ["Abe", "Wes", "Bob", "Xan", "Cal", "Yul", "Dov", "Zed"]
+
+// The legal moves as they're written, by name, up before down.
+pub fn Model.written_moves(self) -> List<(Text, Move)> {
+  var written = List<(Text, Move)>()
+  for id in [0, 2, 4, 6, 1, 3, 5, 7] {
+    for (word, step) in [("up", Step.on(:up)), ("down", :on(:down)), ("off", :off)] {
+      move = Move { clerk: ClerkId(id), step }
+      if @moves().has(move) { written.push(("{names[id].lower_ascii()}-{word}", move)) }
+    }
+  }
+
+  written
+}
+
+fn Model.shown(self, clerks: [Int]) -> Text {
+  if clerks.is_empty() { return "-" }
+  clerks.map(id => names[id] + if @flipped[id] { "^" } else { "" }).join(" ")
+}
+
+fn Model.shown_desk(self, floor: Int, symbol: Str) -> Text {
+  if @desks.get((floor, symbol == "^")) is some(sitter) { return @shown([sitter]) }
+  if @floors[floor].contains(symbol) { "free" } else { "-" }
+}
+
+// The board that a person should see.
+pub fn Model.board(self) -> Text {
+  var lines: List<Text> = ["Floor  Up         Down       Desk  Ceiling  Waiting"]
+  for floor in reverse 0..@floors.size {
+    waiting = @staff.filter(id => @landings.get(id) == floor).sorted_by(id => names[id])
+    var line = "{floor + 1}"
+    for (at, text) in [
+      (7, @shown(@ring[floor])),
+      (18, @shown(@ring[@ring.size - 1 - floor])),
+      (29, @shown_desk(floor, "_")),
+      (35, @shown_desk(floor, "^")),
+      (44, @shown(waiting)),
+    ] {
+      line = line.pad_end(at) + text
+    }
+
+    lines.push(line)
+  }
+
+  leader = @closed().winner() else panic("there are no draws")
+  score = "Pink {@seated(:pink)}, Cyan {@seated(:cyan)}"
+  lines.push("Turn {@turns + 1} of {@closing}. {score}. {leader.title} leads.")
+  choices = @written_moves().map(((word, _)) => word).join(" ")
+  lines.push("{@mover().title} to move: {choices} (or hint, undo, quit)")
+  lines.join("\n") + "\n"
 }
 
 // Draws a valid plan. Any that's within these sizes may come up.

@@ -1,0 +1,43 @@
+import random
+import ./building { Closing, Plan }
+import ./model { Model, any_drawing }
+
+fn drawn(drawing: Str, moves: Str) -> List<Text> {
+  game = notation.play_written(Game.new(Plan.parse(drawing, 24)), moves).now
+  draw(game).lines().map(line => Text(line))
+}
+
+test "riders are listed earliest first, and those who wait alphabetically" {
+  expect drawn("pc/ppcc^/_/_^/_^", "bob-down xan-up abe-up") == [
+    "Floor  Up         Down       Desk  Ceiling  Waiting",
+    "5      -          -          free  free     -",
+    "4      Xan        -          free  free     -",
+    "3      -          -          free  -        -",
+    "2      Bob Abe    -          -     free     Cal Yul",
+    "1      -          -          -     -        Wes",
+    "Turn 4 of 24. Pink 0, Cyan 0. Cyan leads.",
+    "Cyan to move: wes-up wes-down xan-off yul-up yul-down (or hint, undo, quit)",
+  ]
+}
+
+test "anyone who is upside down is marked, and a tie's leader is whoever got there first" {
+  expect drawn("_^/_/pc^/pc", "bob-up xan-down abe-down xan-off") == [
+    "Floor  Up         Down       Desk  Ceiling  Waiting",
+    "4      -          -          -     -        -",
+    "3      -          -          -     Bob^     Wes",
+    "2      -          -          Xan   -        -",
+    "1      -          Abe        free  free     -",
+    "Turn 5 of 24. Pink 1, Cyan 1. Pink leads.",
+    "Pink to move: abe-off (or hint, undo, quit)",
+  ]
+}
+
+test "on any plan, every board of a game is the model's" (closing: Closing, seed: u32) {
+  var rng = random.new(seed)
+  drawing = any_drawing(edit rng)
+  var game = Game.new(Plan.parse(drawing, closing)), model = Model.new(drawing, closing)
+  while rng.choice(model.moves()) is some(move) {
+    expect draw(game) == model.board()
+    (game, model) = (game.after(move), model.after(move))
+  }
+}
