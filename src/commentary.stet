@@ -63,7 +63,7 @@ pub fn describe_result(game: Game) -> Text {
   "{winner.title} wins {won}-{lost}{how}."
 }
 
-fn transcript_line(turn: Turn) -> Text {
+pub fn transcript_line(turn: Turn) -> Text {
   number = "{turn.before.turn + 1}".pad_start(2)
   move = notation.write_move(turn.move).pad_end(8)
   "{number}. {turn.before.mover().title}  {move}  {describe_turn(turn)}\n"

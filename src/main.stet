@@ -2,10 +2,11 @@
 import cli
 import io
 import system
+import ./board
 import ./building { Closing, Office, Plan }
 import ./commentary
-import ./game { Game }
-import ./history { History }
+import ./game { Game, Move }
+import ./history { History, Turn }
 import ./notation
 import ./players { Player }
 import ./replay/replay
@@ -23,6 +24,7 @@ data Options {
 
 type Command =
   | play(moves: List<Text>, Play)    // play written moves, such as abe-up wes-down abe-off
+  | versus(Versus)                   // play a game, a turn at a time
   | seeded(Match)                    // have the computer play both sides
   | solve(moves: List<Text>, Solve)  // say who wins after these moves, and how
   | buildings                        // list the built-in floor plans
@@ -30,6 +32,10 @@ type Command =
 data Play {
   file: cli.FileOrDash?,  // read moves from a file, before any on the command line
   out: cli.File?,         // where to save the replay (replay.svg if you don't say)
+}
+
+data Versus {
+  out: cli.File?,  // where to save the replay (replay.svg if you don't say)
 }
 
 data Match {
@@ -48,6 +54,7 @@ Options is cli.Cli {
 }
 
 Play is cli.Cli { file as "-f --file FILE", out as "-o --out FILE" }
+Versus is cli.Cli { out as "-o --out FILE" }
 Command is cli.Cli { seeded as "match" }
 Match is cli.Cli { pink as "--pink", cyan as "--cyan", out as "-o --out FILE" }
 Solve is cli.Cli { file as "-f --file FILE" }
@@ -88,14 +95,16 @@ fn print_text(text: Str) {
   for line in text.lines() { Console.print(line) }
 }
 
+fn complain(message: Str) { Log.line("clerks: {system.unquoted_line(message)}") }
+
 fn replay_path(out: cli.File?) -> Path {
   if out is some(file) { file.path() } else { "replay.svg" }
 }
 
 // Standard input counts too, since it may be redirected from a file. Only a regular file can be
 // lost, so a terminal may be both the input and the output.
-fn refuse_to_overwrite(moves: cli.FileOrDash, out: Path) {
-  source: Path = moves.path() else "/dev/stdin"
+fn refuse_to_overwrite(moves: Path?, out: Path) {
+  source: Path = moves else "/dev/stdin"
   is_at_risk = (io.stat(source)?.kind == :file and io.is_same_file(source, out)) catch e {
     fail Stop { exit_code: 2, message: "{e}" }
   }
@@ -125,6 +134,53 @@ fn print_solution(game: Game, capacity: Capacity) {
   print_text(commentary.transcript(line))
 }
 
+// Prints at once, even into a pipe, since a wait for a person or for the solver may follow.
+fn show(text: Str) {
+  print_text(text)
+  if Stdout.flush() is :failed(_) { fail Stop { exit_code: 3, message: "output was lost" } }
+}
+
+type Choice = move(Move) | quit
+
+// Shows the board, and reads lines until one changes the game or ends it.
+fn ask(history: History, edit input: io.Reader) -> Choice {
+  show("\n{board.draw(history.now)}")
+  loop {
+    line = input.read_line() catch e { fail Stop { exit_code: 2, message: "{e}" } }
+    typed = (line else return :quit).utf8_lossy()
+    match typed.trim().lower_ascii() {
+      "" => {}
+      "quit" => return :quit
+      else => return :move(notation.read_next_move(history, typed.trim())) catch e {
+        complain(e.message())
+        continue
+      }
+    }
+  }
+}
+
+fn make_move(edit history: History, move: Move) {
+  turn = Turn { before: history.now, move }
+  history.play(move)
+  show(commentary.transcript_line(turn))
+}
+
+fn play_versus(start: Game, setup: Versus, capacity: Capacity) {
+  out = replay_path(setup.out)
+  refuse_to_overwrite(none, out)
+
+  var history = History.new(start), input = io.stdin()
+  while not history.now.is_over() {
+    match ask(history, edit input) {
+      :move(move) => make_move(edit history, move)
+      :quit => break
+    }
+  }
+
+  show("\n")
+  present(history, capacity, out)
+}
+
 fn list_buildings() {
   for office in Office.all {
     Console.print("{office.name.pad_end(14)}--plan '{office.drawing}' --closing {office.closing}")
@@ -137,9 +193,10 @@ fn run(options: Options) {
     :play(moves, play) => {
       out = replay_path(play.out)
       history = read_game(start, play.file, moves)
-      if play.file is some(source) { refuse_to_overwrite(source, out) }
+      if play.file is some(source) { refuse_to_overwrite(source.path(), out) }
       present(history, options.positions, out)
     }
+    :versus(setup) => play_versus(start, setup, options.positions)
     :seeded(setup) => {
       history = players.play_match(start, setup.pink, setup.cyan, setup.seed, options.positions)
       present(history, options.positions, replay_path(setup.out))
@@ -153,7 +210,8 @@ fn run(options: Options) {
 fn main() -> u8 {
   options = cli.read<Options>("clerks") catch e { return cli.report(e) }
   run(options) catch stop {
-    return io.report(stop.exit_code, "clerks: {system.unquoted_line(stop.message)}")
+    complain(stop.message)
+    return stop.exit_code
   }
 
   0

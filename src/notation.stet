@@ -38,16 +38,21 @@ pub fn BadMove.message(self) -> Text {
   "move {@number}, {@word}: {reason}"
 }
 
+// Fails unless the word is a move that can be played next.
+pub fn read_next_move(history: History, word: Str) -> Move {
+  claim if succeeds { history.now.allows(result) }
+
+  number = history.turns.size + 1
+  move = read_move(word) else fail BadMove { number, word, foul: none }
+  if history.now.foul(move) is some(foul) { fail BadMove { number, word, foul } }
+  move
+}
+
 // Plays moves that are separated by white space. A # begins a comment, which ends at LF or CR.
 pub fn play_written(start: Game, text: Str) -> History {
   var history = History.new(start)
   for line in text.replace("\r", "\n").lines() {
-    for word in line.cut('#').0.words() {
-      number = history.turns.size + 1
-      move = read_move(word) else fail BadMove { number, word, foul: none }
-      if history.now.foul(move) is some(foul) { fail BadMove { number, word, foul } }
-      history.play(move)
-    }
+    for word in line.cut('#').0.words() { history.play(read_next_move(history, word)) }
   }
 
   history

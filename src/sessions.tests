@@ -1,0 +1,59 @@
+// Whole sessions of `versus`, word for word as the owner wrote them.
+import server/scenarios { run_command }
+import ./playing { with_tool }
+
+test "two people play to the end, and OOPS waits until then" with scenarios {
+  with_tool(() => {
+    result = run_command(
+      "versus --plan pc//_^",
+      input: "abe-off\nabe-down wes-up\n\n  ABE-Down \nwes-up\nabe-off\nwes-off\nhint\n",
+    )
+    expect result.exit_code == 0
+    expect result.stdout == """
+
+      Floor  Up         Down       Desk  Ceiling  Waiting
+      3      -          -          free  free     -
+      2      -          -          -     -        -
+      1      -          -          -     -        Abe Wes
+      Turn 1 of 32. Pink 0, Cyan 0. Cyan leads.
+      Pink to move: abe-up abe-down (or hint, undo, quit)
+       1. Pink  abe-down  Abe steps on, going down.
+
+      Floor  Up         Down       Desk  Ceiling  Waiting
+      3      -          -          free  free     -
+      2      -          -          -     -        -
+      1      Abe        -          -     -        Wes
+      Turn 2 of 32. Pink 0, Cyan 0. Cyan leads.
+      Cyan to move: wes-up wes-down (or hint, undo, quit)
+       2. Cyan  wes-up    Wes steps on, going up.
+
+      Floor  Up         Down       Desk  Ceiling  Waiting
+      3      -          -          free  free     -
+      2      Abe Wes    -          -     -        -
+      1      -          -          -     -        -
+      Turn 3 of 32. Pink 0, Cyan 0. Cyan leads.
+      Pink to move: abe-off (or hint, undo, quit)
+       3. Pink  abe-off   Abe steps off on 2.
+
+      Floor  Up         Down       Desk  Ceiling  Waiting
+      3      Wes        -          free  free     -
+      2      -          -          -     -        Abe
+      1      -          -          -     -        -
+      Turn 4 of 32. Pink 0, Cyan 0. Cyan leads.
+      Cyan to move: wes-off (or hint, undo, quit)
+       4. Cyan  wes-off   Wes steps off at the desk on 3.
+
+       1. Pink  abe-down  Abe steps on, going down.
+          OOPS! Pink had a win: abe-up wes-up abe-off
+       2. Cyan  wes-up    Wes steps on, going up.
+       3. Pink  abe-off   Abe steps off on 2.
+       4. Cyan  wes-off   Wes steps off at the desk on 3.
+      Cyan wins 1-0.
+
+      """
+    expect result.stderr.lines() == [
+      "clerks: move 1, abe-off: that clerk isn't in a cabin",
+      "clerks: move 1, abe-down wes-up: expected a clerk and a step, as in abe-up, abe-down or abe-off",
+    ]
+  })
+}
