@@ -12,6 +12,7 @@ import ./players { Player }
 import ./replay/replay
 import ./review { Review }
 import ./solver { Capacity, Solver, default_capacity }
+import ./versus { Contestant, Sides }
 
 // Clerks Over the Top: a board game about a lift that turns clerks upside down.
 data Options {
@@ -24,7 +25,7 @@ data Options {
 
 type Command =
   | play(moves: List<Text>, Play)    // play written moves, such as abe-up wes-down abe-off
-  | versus(Versus)                   // play a game, a turn at a time
+  | versus(Versus)                   // play against the computer or another person
   | seeded(Match)                    // have the computer play both sides
   | solve(moves: List<Text>, Solve)  // say who wins after these moves, and how
   | buildings                        // list the built-in floor plans
@@ -35,8 +36,11 @@ data Play {
 }
 
 data Versus {
-  out: cli.File?,  // where to save the replay (replay.svg if you don't say)
-}
+  seed: u64 = 0,               // the same seed answers the same moves in the same way
+  pink: Contestant = :person,  // a person, or a computer as in match
+  cyan: Contestant = :clerk,   // the same, for the player who moves second
+  out: cli.File?,              // where to save the replay (replay.svg if you don't say)
+} where pink is :person or cyan is :person, "--pink or --cyan has to be a person, or else use match"
 
 data Match {
   seed: u64,              // the same seed plays the same match
@@ -54,7 +58,7 @@ Options is cli.Cli {
 }
 
 Play is cli.Cli { file as "-f --file FILE", out as "-o --out FILE" }
-Versus is cli.Cli { out as "-o --out FILE" }
+Versus is cli.Cli { pink as "--pink", cyan as "--cyan", out as "-o --out FILE" }
 Command is cli.Cli { seeded as "match" }
 Match is cli.Cli { pink as "--pink", cyan as "--cyan", out as "-o --out FILE" }
 Solve is cli.Cli { file as "-f --file FILE" }
@@ -169,9 +173,15 @@ fn play_versus(start: Game, setup: Versus, capacity: Capacity) {
   out = replay_path(setup.out)
   refuse_to_overwrite(none, out)
 
+  sides = Sides { pink: setup.pink, cyan: setup.cyan }
   var history = History.new(start), input = io.stdin()
   while not history.now.is_over() {
-    match ask(history, edit input) {
+    choice: Choice = match sides.of(history.now.mover()).computer {
+      some(player) => :move(players.reply(player, history, setup.seed, capacity))
+      none => ask(history, edit input)
+    }
+
+    match choice {
       :move(move) => make_move(edit history, move)
       :quit => break
     }

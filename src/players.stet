@@ -40,8 +40,7 @@ pub fn play_match(start: Game, pink: Player, cyan: Player, seed: u64, capacity: 
 
     game = history.now
     player = if game.mover() is :pink { pink } else { cyan }
-    slips = rng.below(100) < player.slip_percent
-    move = if slips { any_move(game, edit rng) } else { careful_move(game, capacity, edit rng) }
+    move = choose_move(player, game, capacity, edit rng)
 
     prove leads_to(game, game)
     proof still_within(game, move)
@@ -49,6 +48,26 @@ pub fn play_match(start: Game, pink: Player, cyan: Player, seed: u64, capacity: 
   }
 
   history
+}
+
+// A computer's move against a person. It keeps nothing between moves, and its luck comes from the
+// seed and the moves that stand, so undoing and resuming can't change it.
+pub fn reply(player: Player, history: History, seed: u64, capacity: Capacity) -> Move uses nothing {
+  require not history.now.is_over()
+  claim if player is :boss and is_small(history.now, capacity) { is_best(history.now, result) }
+
+  // The seed alone would have him slip on the same turns of every game.
+  var rng = random.new(seed)
+  for turn in history.turns {
+    rng = random.stream(rng.next(), turn.before.moves().find(turn.move) else panic("it was legal"))
+  }
+
+  choose_move(player, history.now, capacity, edit rng)
+}
+
+fn choose_move(player: Player, game: Game, capacity: Capacity, edit rng: random.Rng) -> Move {
+  slips = rng.below(100) < player.slip_percent
+  if slips { any_move(game, edit rng) } else { careful_move(game, capacity, edit rng) }
 }
 
 spec fn is_fit_for_a_boss(turn: Turn, pink: Player, cyan: Player, capacity: Capacity) -> Bool {

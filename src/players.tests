@@ -38,3 +38,38 @@ test "on any plan and with any memory, a boss plays as the solver would wherever
     expect best == turn.move
   }
 }
+
+test "against a person, a boss plays the first move that solve would" (seed: u32) {
+  var rng = random.new(seed)
+  var history = History.new(Game.new(Plan.parse(any_drawing(edit rng, 6, 3), 10)))
+  capacity = rng.between(1, 3000)
+  while rng.choice(history.now.moves()) is some(move) {
+    var solver = Solver.new(capacity)
+    line = solver.best_line(history.now) catch _ { History.new(history.now) }
+    if line.turns.first() is some(best) {
+      expect reply(:boss, history, u64(seed), capacity) == best.move
+    }
+
+    history.play(move)
+  }
+}
+
+// A slip can be the best move by luck, so this counts how often that's expected too.
+test "against a person, each computer slips as often as in a match, even with one seed" {
+  (player, chance) = each((Player.boss, 0.0), (Player.clerk, 0.3), (Player.intern, 1.0))
+  var rng = random.new(1), missed = 0.0, expected = 0.0
+  for _ in 0..500 {
+    var history = History.new(Game.new(Plan.parse(Office.skyscraper.drawing, 7)))
+    for _ in 0..5 { history.play(any_move(history.now, edit rng)) }
+    var solver = Solver.new(1000)
+    if solver.best_move(history.now) != reply(player, history, 0, 1000) { missed += 1.0 }
+    expected += chance * (1.0 - 1.0 / F64(history.now.moves().size))
+  }
+
+  expect 0.8 * expected <= missed <= 1.2 * expected
+}
+
+test "different seeds reply differently" {
+  replies = List.filled_by(40, seed => reply(:intern, History.new(annex()), u64(seed), 1))
+  expect Set.of(replies) == Set.of(annex().moves())
+}

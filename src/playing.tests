@@ -1,6 +1,14 @@
 // These tests play `versus` through the real main, on a simulated machine.
 import server/scenarios { becomes_true, read_file, run_command, start_command }
+import ./building { Plan }
+import ./commentary
+import ./game { Game }
+import ./history { History }
 import ./main
+import ./notation
+import ./players { Player }
+
+const two_people = "versus --plan pc//_^ --cyan person"
 
 pub fn with_tool(scene: fn()) { scenarios.run(main.main, autostart: false, scene) }
 
@@ -12,28 +20,27 @@ test "however it ends, it prints and saves what play would" with scenarios {
       ("abe-down\r\n\t QUIT \r\nwes-up\r\n", "abe-down"),
       ("abe-up\nwes-up\nabe-off\nwes-off\n", "abe-up wes-up abe-off"),
     ] {
-      played = run_command("versus --plan pc//_^ -o versus.svg", input: typed)
+      played = run_command("{two_people} -o versus.svg", input: typed)
       expect played.exit_code == 0 and played.stderr == ""
       expect played.stdout.ends_with("\n\n" + run_command("play --plan pc//_^ {moves}").stdout)
       expect read_file("versus.svg") is some(svg) and read_file("replay.svg") == svg
     }
 
-    expect run_command("versus --plan pc//_^ -o missing/replay.svg").exit_code == 3
+    expect run_command("{two_people} -o missing/replay.svg").exit_code == 3
   })
 }
 
 test "a mistyped line gets play's complaint, and changes nothing" with scenarios {
   with_tool(() => {
-    command = "versus --plan pc//_^"
-    clean = run_command(command, input: "abe-up\nwes-up\n")
+    clean = run_command(two_people, input: "abe-up\nwes-up\n")
     for word in ["abe-off", "WES-off", "xan-up", "wes", "quit!", "é"] {
-      result = run_command(command, input: "abe-up\n{word}\nwes-up\n")
+      result = run_command(two_people, input: "abe-up\n{word}\nwes-up\n")
       expect result.exit_code == 0 and result.stdout == clean.stdout
       expect result.stderr == run_command("play --plan pc//_^ abe-up {word}").stderr
     }
 
     for line in ["wes-down abe-off".bytes, "wes-down # why not", "# note", "quit now", [0xff, 0]] {
-      result = run_command(command, input: concat(["abe-up\n", line, "\nwes-up\n"]))
+      result = run_command(two_people, input: concat(["abe-up\n", line, "\nwes-up\n"]))
       expect result.exit_code == 0 and result.stdout == clean.stdout
       expect result.stderr.lines() is [complaint] and complaint.contains("expected a clerk")
     }
@@ -42,7 +49,7 @@ test "a mistyped line gets play's complaint, and changes nothing" with scenarios
 
 test "everything is shown before it waits, and a finished game doesn't wait" with scenarios {
   with_tool(() => {
-    game = start_command("versus --plan pc//_^")
+    game = start_command(two_people)
     for (prompt, move) in [
       ("Pink to move: abe-up abe-down", "abe-up"),
       ("Cyan to move: wes-up wes-down", "wes-up"),
@@ -53,5 +60,53 @@ test "everything is shown before it waits, and a finished game doesn't wait" wit
     }
 
     expect game.wait_for_exit(1s) == 0 and game.stdout().ends_with("Pink wins 1-0.\n")
+  })
+}
+
+test "two computers are refused, and match still refuses a person" with scenarios {
+  with_tool(() => {
+    for command in [
+      "versus --pink boss",
+      "versus --pink intern --cyan boss",
+      "match --seed 1 --pink person",
+    ] {
+      result = run_command(command)
+      expect result.exit_code == 2 and result.stdout == "" and read_file("replay.svg") is none
+    }
+  })
+}
+
+// Plays the first legal move for the person, and returns what he typed and the whole game.
+fn rehearse(computer: Player, computer_turn: Int, seed: u64, positions: Int) -> (Text, History) {
+  var history = History.new(Game.new(Plan.parse("c/ppc^/_/_^", 14))), typed = ""
+  while history.now.moves().first() is some(first) {
+    if history.turns.size % 2 == computer_turn {
+      history.play(players.reply(computer, history, seed, positions))
+    } else {
+      typed.add("{notation.write_move(first)}\n")
+      history.play(first)
+    }
+  }
+
+  (typed, history)
+}
+
+test "the computer is the one that the options ask for, and a clerk with seed 0 by default"
+    with scenarios {
+  with_tool(() => {
+    for (options, (typed, history)) in [
+      ("", rehearse(:clerk, 1, 0, 4_000_000)),
+      ("--seed 7", rehearse(:clerk, 1, 7, 4_000_000)),
+      ("--cyan intern --seed 8", rehearse(:intern, 1, 8, 4_000_000)),
+      ("--pink boss --cyan person --positions 1", rehearse(:boss, 0, 0, 1)),
+    ] {
+      result = run_command("versus -b annex --closing 14 {options}", input: typed)
+      expect result.exit_code == 0 and result.stderr == ""
+
+      // Each move is printed as it's made, and again at the end.
+      transcript = history.turns.map(commentary.transcript_line).join("")
+      printed = result.stdout.lines().filter(line => line.get(2) == '.')
+      expect printed == transcript.repeat(2).lines()
+    }
   })
 }

@@ -5,7 +5,7 @@ import ./playing { with_tool }
 test "two people play to the end, and OOPS waits until then" with scenarios {
   with_tool(() => {
     result = run_command(
-      "versus --plan pc//_^",
+      "versus --plan pc//_^ --cyan person",
       input: "abe-off\nabe-down wes-up\n\n  ABE-Down \nwes-up\nabe-off\nwes-off\nhint\n",
     )
     expect result.exit_code == 0
