@@ -25,3 +25,12 @@ pub fn History.play(edit self, move: Move) {
   @now = turn.after()
   @turns.push(turn)
 }
+
+// Takes back every turn but the first few.
+pub fn History.rewind(edit self, turns_kept: Size) {
+  require turns_kept < @turns.size
+  claim @start == old @start and @turns == (old @turns)[..turns_kept]
+
+  @now = @turns[turns_kept].before
+  @turns.truncate(turns_kept)
+}

@@ -144,16 +144,20 @@ fn show(text: Str) {
   if Stdout.flush() is :failed(_) { fail Stop { exit_code: 3, message: "output was lost" } }
 }
 
-type Choice = move(Move) | quit
+type Choice = move(Move) | undo(turns_kept: Size) | quit
 
 // Shows the board, and reads lines until one changes the game or ends it.
-fn ask(history: History, edit input: io.Reader) -> Choice {
+fn ask(history: History, sides: Sides, edit input: io.Reader) -> Choice {
   show("\n{board.draw(history.now)}")
   loop {
     line = input.read_line() catch e { fail Stop { exit_code: 2, message: "{e}" } }
     typed = (line else return :quit).utf8_lossy()
     match typed.trim().lower_ascii() {
       "" => {}
+      "undo" => {
+        if sides.turns_kept_by_undo(history) is some(kept) { return :undo(kept) }
+        show("Nothing to undo.\n")
+      }
       "quit" => return :quit
       else => return :move(notation.read_next_move(history, typed.trim())) catch e {
         complain(e.message())
@@ -178,11 +182,12 @@ fn play_versus(start: Game, setup: Versus, capacity: Capacity) {
   while not history.now.is_over() {
     choice: Choice = match sides.of(history.now.mover()).computer {
       some(player) => :move(players.reply(player, history, setup.seed, capacity))
-      none => ask(history, edit input)
+      none => ask(history, sides, edit input)
     }
 
     match choice {
       :move(move) => make_move(edit history, move)
+      :undo(turns_kept) => history.rewind(turns_kept)
       :quit => break
     }
   }

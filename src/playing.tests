@@ -110,3 +110,27 @@ test "the computer is the one that the options ask for, and a clerk with seed 0 
     }
   })
 }
+
+fn boards(output: Str) -> List<Text> {
+  output.split_text("\nFloor").list()[1..].map(rest => "Floor{rest.cut(')').0})\n")
+}
+
+test "undo takes back one move between two people, and can be repeated" with scenarios {
+  with_tool(() => {
+    result = run_command(two_people, input: "abe-down\nwes-up\nundo\n UNDO\nundo\nabe-up\n")
+    [first, second, _, undone, undone_twice, _] = boards(result.stdout) else panic("six boards")
+    expect undone == second and undone_twice == first
+    expect result.stdout.contains("{first}Nothing to undo.\n 1. Pink  abe-up ")
+    expect result.stdout.ends_with("\n\n" + run_command("play --plan pc//_^ abe-up").stdout)
+  })
+}
+
+test "undo takes back the computer's reply too, but never its opening move" with scenarios {
+  with_tool(() => {
+    command = "versus -b annex --closing 14 --pink intern --cyan person"
+    result = run_command(command, input: "wes-up\nundo\nundo\nwes-up\n")
+    [first, second, undone, redone] = boards(result.stdout) else panic("four boards")
+    expect undone == first and redone == second and first.contains("Turn 2 of 14.")
+    expect result.stdout.contains("{second}\n{first}Nothing to undo.\n 2. Cyan  wes-up ")
+  })
+}
