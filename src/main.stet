@@ -6,6 +6,7 @@ import ./board
 import ./building { Closing, Office, Plan }
 import ./commentary
 import ./game { Game, Move }
+import ./hints
 import ./history { History, Turn }
 import ./notation
 import ./players { Player }
@@ -147,13 +148,14 @@ fn show(text: Str) {
 type Choice = move(Move) | undo(turns_kept: Size) | quit
 
 // Shows the board, and reads lines until one changes the game or ends it.
-fn ask(history: History, sides: Sides, edit input: io.Reader) -> Choice {
+fn ask(history: History, sides: Sides, capacity: Capacity, edit input: io.Reader) -> Choice {
   show("\n{board.draw(history.now)}")
   loop {
     line = input.read_line() catch e { fail Stop { exit_code: 2, message: "{e}" } }
     typed = (line else return :quit).utf8_lossy()
     match typed.trim().lower_ascii() {
       "" => {}
+      "hint" => show(hints.advice(history.now, capacity))
       "undo" => {
         if sides.turns_kept_by_undo(history) is some(kept) { return :undo(kept) }
         show("Nothing to undo.\n")
@@ -182,7 +184,7 @@ fn play_versus(start: Game, setup: Versus, capacity: Capacity) {
   while not history.now.is_over() {
     choice: Choice = match sides.of(history.now.mover()).computer {
       some(player) => :move(players.reply(player, history, setup.seed, capacity))
-      none => ask(history, sides, edit input)
+      none => ask(history, sides, capacity, edit input)
     }
 
     match choice {

@@ -57,3 +57,64 @@ test "two people play to the end, and OOPS waits until then" with scenarios {
     ]
   })
 }
+
+test "a person asks for hints against a boss, and takes a move back" with scenarios {
+  with_tool(() => {
+    result = run_command(
+      "versus -b annex --cyan boss",
+      input: "undo\nhint\nabe-up\nhint\nundo\nabe-down\nquit\nbob-up\n",
+    )
+    expect result.exit_code == 0
+    expect result.stdout == """
+
+      Floor  Up         Down       Desk  Ceiling  Waiting
+      4      -          -          free  free     -
+      3      -          -          free  -        -
+      2      -          -          -     free     Abe Bob Xan
+      1      -          -          -     -        Wes
+      Turn 1 of 20. Pink 0, Cyan 0. Cyan leads.
+      Pink to move: abe-up abe-down bob-up bob-down (or hint, undo, quit)
+      Nothing to undo.
+      abe-up    loses on turn 8
+      abe-down  wins on turn 13
+      bob-up    loses on turn 8
+      bob-down  wins on turn 13
+       1. Pink  abe-up    Abe steps on, going up.
+       2. Cyan  wes-up    Wes steps on, going up.
+
+      Floor  Up         Down       Desk  Ceiling  Waiting
+      4      Abe        -          free  free     -
+      3      -          -          free  -        -
+      2      Wes        -          -     free     Bob Xan
+      1      -          -          -     -        -
+      Turn 3 of 20. Pink 0, Cyan 0. Cyan leads.
+      Pink to move: abe-off bob-up bob-down (or hint, undo, quit)
+      abe-off   loses on turn 8
+      bob-up    loses on turn 8
+      bob-down  loses on turn 8
+
+      Floor  Up         Down       Desk  Ceiling  Waiting
+      4      -          -          free  free     -
+      3      -          -          free  -        -
+      2      -          -          -     free     Abe Bob Xan
+      1      -          -          -     -        Wes
+      Turn 1 of 20. Pink 0, Cyan 0. Cyan leads.
+      Pink to move: abe-up abe-down bob-up bob-down (or hint, undo, quit)
+       1. Pink  abe-down  Abe steps on, going down.
+       2. Cyan  wes-down  Wes steps on, going down.
+
+      Floor  Up         Down       Desk  Ceiling  Waiting
+      4      -          -          free  free     -
+      3      -          -          free  -        -
+      2      -          -          -     free     Bob Xan
+      1      Abe Wes    -          -     -        -
+      Turn 3 of 20. Pink 0, Cyan 0. Cyan leads.
+      Pink to move: abe-off bob-up bob-down (or hint, undo, quit)
+
+       1. Pink  abe-down  Abe steps on, going down.
+       2. Cyan  wes-down  Wes steps on, going down.
+      Unfinished, with Pink to move.
+
+      """
+  })
+}

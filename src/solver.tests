@@ -32,7 +32,7 @@ test "it agrees with plain minimax on whole games" {
 }
 
 // The same, but by the model's rules, so that it has nothing in common with the solver.
-fn model_verdict(model: Model) -> Verdict {
+pub fn model_verdict(model: Model) -> Verdict {
   if model.winner() is some(winner) { return Verdict { winner, last_turn: model.turns } }
   verdicts = model.moves().map(move => model_verdict(model.after(move)))
   quickest_win = verdicts.filter(v => v.winner == model.mover()).min_by(v => v.last_turn)
