@@ -12,6 +12,7 @@ import ./notation
 import ./players { Player }
 import ./replay/replay
 import ./review { Review }
+import ./saved_game
 import ./solver { Capacity, Solver, default_capacity }
 import ./versus { Contestant, Sides }
 
@@ -41,6 +42,7 @@ data Versus {
   pink: Contestant = :person,  // a person, or a computer as in match
   cyan: Contestant = :clerk,   // the same, for the player who moves second
   out: cli.File?,              // where to save the replay (replay.svg if you don't say)
+  save: cli.File?,             // keep the game in this file, and resume it if the file exists
 } where pink is :person or cyan is :person, "--pink or --cyan has to be a person, or else use match"
 
 data Match {
@@ -59,7 +61,11 @@ Options is cli.Cli {
 }
 
 Play is cli.Cli { file as "-f --file FILE", out as "-o --out FILE" }
-Versus is cli.Cli { pink as "--pink", cyan as "--cyan", out as "-o --out FILE" }
+
+Versus is cli.Cli {
+  pink as "--pink", cyan as "--cyan", out as "-o --out FILE", save as "--save FILE"
+}
+
 Command is cli.Cli { seeded as "match" }
 Match is cli.Cli { pink as "--pink", cyan as "--cyan", out as "-o --out FILE" }
 Solve is cli.Cli { file as "-f --file FILE" }
@@ -70,16 +76,19 @@ const closing_for_own_plan: Closing = 32
 // that couldn't be written, and 4 for a position that's too large to solve.
 data Stop { exit_code: u8, message: Text }
 
+fn Options.office(self) -> Office { @building else Office.headquarters }
+fn Options.drawing(self) -> Text { @plan else @office().drawing }
+
 fn opening(options: Options) -> Game {
-  office = options.building else Office.headquarters
-  drawing = options.plan else office.drawing
-  usual_closing = if options.plan is none { office.closing } else { closing_for_own_plan }
-  plan = Plan.parse(drawing, options.closing else usual_closing) catch e {
+  usual_closing = if options.plan is none { options.office().closing } else { closing_for_own_plan }
+  plan = Plan.parse(options.drawing(), options.closing else usual_closing) catch e {
     fail Stop { exit_code: 2, message: "--plan: {e.message}" }
   }
 
   Game.new(plan)
 }
+
+fn decode(bytes: [u8]) -> Text { bytes.utf8_lossy().trim_prefix("\u{feff}") }
 
 fn read_game(start: Game, file: cli.FileOrDash?, moves: [Text]) -> History {
   var text = ""
@@ -88,7 +97,7 @@ fn read_game(start: Game, file: cli.FileOrDash?, moves: [Text]) -> History {
       fail Stop { exit_code: 2, message: "{e}" }
     }
 
-    text = bytes.utf8_lossy().trim_prefix("\u{feff}") + "\n"
+    text = decode(bytes) + "\n"
   }
 
   notation.play_written(start, text + moves.join("\n")) catch e {
@@ -169,18 +178,51 @@ fn ask(history: History, sides: Sides, capacity: Capacity, edit input: io.Reader
   }
 }
 
-fn make_move(edit history: History, move: Move) {
+data SaveFile { path: Path, heading: Text }
+
+fn resume(start: Game, file: SaveFile) -> History {
+  bytes = io.read(file.path) catch e {
+    if e.reason is :missing { return History.new(start) }
+    fail Stop { exit_code: 3, message: "{e}" }
+  }
+
+  saved_game.read(file.heading, start, decode(bytes)) catch e {
+    fail match e {
+      saved_game.OtherGame(_) => Stop {
+        exit_code: 2,
+        message: "--save: the file's first line isn't {file.heading}",
+      }
+      notation.BadMove(bad) => Stop { exit_code: 1, message: bad.message() }
+    }
+  }
+}
+
+fn keep(history: History, save: SaveFile?) {
+  file = save else return
+  io.save(file.path, saved_game.write(file.heading, history)) catch e {
+    fail Stop { exit_code: 3, message: "{e}" }
+  }
+}
+
+// Saves the move before it prints it, so that an interruption can't lose one that was seen.
+fn make_move(edit history: History, move: Move, save: SaveFile?) {
   turn = Turn { before: history.now, move }
   history.play(move)
+  keep(history, save)
   show(commentary.transcript_line(turn))
 }
 
-fn play_versus(start: Game, setup: Versus, capacity: Capacity) {
+fn play_versus(start: Game, drawing: Str, setup: Versus, capacity: Capacity) {
   out = replay_path(setup.out)
   refuse_to_overwrite(none, out)
 
+  heading = saved_game.heading(drawing, start.building.closing)
+  save = setup.save.map(file => SaveFile { path: file.path(), heading })
+  var history = if save is some(file) { resume(start, file) } else { History.new(start) }
+  if not history.now.is_over() { keep(history, save) }
+
   sides = Sides { pink: setup.pink, cyan: setup.cyan }
-  var history = History.new(start), input = io.stdin()
+  var input = io.stdin()
   while not history.now.is_over() {
     choice: Choice = match sides.of(history.now.mover()).computer {
       some(player) => :move(players.reply(player, history, setup.seed, capacity))
@@ -188,8 +230,11 @@ fn play_versus(start: Game, setup: Versus, capacity: Capacity) {
     }
 
     match choice {
-      :move(move) => make_move(edit history, move)
-      :undo(turns_kept) => history.rewind(turns_kept)
+      :move(move) => make_move(edit history, move, save)
+      :undo(turns_kept) => {
+        history.rewind(turns_kept)
+        keep(history, save)
+      }
       :quit => break
     }
   }
@@ -213,7 +258,7 @@ fn run(options: Options) {
       if play.file is some(source) { refuse_to_overwrite(source.path(), out) }
       present(history, options.positions, out)
     }
-    :versus(setup) => play_versus(start, setup, options.positions)
+    :versus(setup) => play_versus(start, options.drawing(), setup, options.positions)
     :seeded(setup) => {
       history = players.play_match(start, setup.pink, setup.cyan, setup.seed, options.positions)
       present(history, options.positions, replay_path(setup.out))

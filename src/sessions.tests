@@ -1,5 +1,5 @@
 // Whole sessions of `versus`, word for word as the owner wrote them.
-import server/scenarios { run_command }
+import server/scenarios { CommandResult, read_file, run_command, write_file }
 import ./playing { with_tool }
 
 test "two people play to the end, and OOPS waits until then" with scenarios {
@@ -116,5 +116,165 @@ test "a person asks for hints against a boss, and takes a move back" with scenar
       Unfinished, with Pink to move.
 
       """
+  })
+}
+
+test "a saved game is resumed, refused in another building, and read by play" with scenarios {
+  with_tool(() => {
+    command = "versus -b annex --pink boss --cyan person --save game.txt"
+    first = run_command(command, input: "undo\nwes-up\n")
+    expect first.exit_code == 0
+    expect first.stdout == """
+       1. Pink  abe-down  Abe steps on, going down.
+
+      Floor  Up         Down       Desk  Ceiling  Waiting
+      4      -          -          free  free     -
+      3      -          -          free  -        -
+      2      -          -          -     free     Bob Xan
+      1      -          Abe        -     -        Wes
+      Turn 2 of 20. Pink 0, Cyan 0. Cyan leads.
+      Cyan to move: wes-up wes-down xan-up xan-down (or hint, undo, quit)
+      Nothing to undo.
+       2. Cyan  wes-up    Wes steps on, going up.
+       3. Pink  bob-up    Bob steps on, going up.
+
+      Floor  Up         Down       Desk  Ceiling  Waiting
+      4      -          -          free  free     -
+      3      Wes Bob    -          free  -        -
+      2      Abe        -          -     free     Xan
+      1      -          -          -     -        -
+      Turn 4 of 20. Pink 0, Cyan 0. Cyan leads.
+      Cyan to move: wes-off xan-up xan-down (or hint, undo, quit)
+
+       1. Pink  abe-down  Abe steps on, going down.
+       2. Cyan  wes-up    Wes steps on, going up.
+       3. Pink  bob-up    Bob steps on, going up.
+      Unfinished, with Cyan to move.
+
+      """
+
+    second = run_command(command, input: "undo\nxan-up\nquit\n")
+    expect second.exit_code == 0
+    expect second.stdout == """
+
+      Floor  Up         Down       Desk  Ceiling  Waiting
+      4      -          -          free  free     -
+      3      Wes Bob    -          free  -        -
+      2      Abe        -          -     free     Xan
+      1      -          -          -     -        -
+      Turn 4 of 20. Pink 0, Cyan 0. Cyan leads.
+      Cyan to move: wes-off xan-up xan-down (or hint, undo, quit)
+
+      Floor  Up         Down       Desk  Ceiling  Waiting
+      4      -          -          free  free     -
+      3      -          -          free  -        -
+      2      -          -          -     free     Bob Xan
+      1      -          Abe        -     -        Wes
+      Turn 2 of 20. Pink 0, Cyan 0. Cyan leads.
+      Cyan to move: wes-up wes-down xan-up xan-down (or hint, undo, quit)
+       2. Cyan  xan-up    Xan steps on, going up.
+       3. Pink  bob-down  Bob steps on, going down.
+
+      Floor  Up         Down       Desk  Ceiling  Waiting
+      4      Xan        -          free  free     -
+      3      -          -          free  -        -
+      2      Abe        -          -     free     -
+      1      -          Bob        -     -        Wes
+      Turn 4 of 20. Pink 0, Cyan 0. Cyan leads.
+      Cyan to move: wes-up wes-down xan-off (or hint, undo, quit)
+
+       1. Pink  abe-down  Abe steps on, going down.
+       2. Cyan  xan-up    Xan steps on, going up.
+       3. Pink  bob-down  Bob steps on, going down.
+      Unfinished, with Cyan to move.
+
+      """
+
+    expect run_command("versus --save game.txt", input: "quit\n")
+      is CommandResult { exit_code: 2, stdout: "", .. }
+    expect read_file("game.txt")
+      == "# --plan 'c/ppc^/_/_^' --closing 20\nabe-down\nxan-up\nbob-down\n"
+    played = run_command("play -b annex --file game.txt")
+    expect played.exit_code == 0 and played.stdout == """
+       1. Pink  abe-down  Abe steps on, going down.
+       2. Cyan  xan-up    Xan steps on, going up.
+       3. Pink  bob-down  Bob steps on, going down.
+      Unfinished, with Cyan to move.
+
+      """
+  })
+}
+
+test "undo goes back through a resumed game to its start" with scenarios {
+  with_tool(() => {
+    write_file("hq.txt", "# --plan 'pc/ppcc^/_/_^/_^' --closing 24\nbob-down\nxan-up\nabe-up\n")
+    result = run_command(
+      "versus --cyan person --positions 1 --save hq.txt",
+      input: "hint\nyul-up\nundo\nundo\nundo\nundo\nundo\n",
+    )
+    expect result.exit_code == 0
+    expect result.stdout == """
+
+      Floor  Up         Down       Desk  Ceiling  Waiting
+      5      -          -          free  free     -
+      4      Xan        -          free  free     -
+      3      -          -          free  -        -
+      2      Bob Abe    -          -     free     Cal Yul
+      1      -          -          -     -        Wes
+      Turn 4 of 24. Pink 0, Cyan 0. Cyan leads.
+      Cyan to move: wes-up wes-down xan-off yul-up yul-down (or hint, undo, quit)
+      Too hard to judge.
+       4. Cyan  yul-up    Yul squeezes in, and Bob pops out on 2.
+
+      Floor  Up         Down       Desk  Ceiling  Waiting
+      5      Xan        -          free  free     -
+      4      -          -          free  free     -
+      3      Abe Yul    -          free  -        -
+      2      -          -          -     free     Bob Cal
+      1      -          -          -     -        Wes
+      Turn 5 of 24. Pink 0, Cyan 0. Cyan leads.
+      Pink to move: abe-off bob-up bob-down cal-up cal-down (or hint, undo, quit)
+
+      Floor  Up         Down       Desk  Ceiling  Waiting
+      5      -          -          free  free     -
+      4      Xan        -          free  free     -
+      3      -          -          free  -        -
+      2      Bob Abe    -          -     free     Cal Yul
+      1      -          -          -     -        Wes
+      Turn 4 of 24. Pink 0, Cyan 0. Cyan leads.
+      Cyan to move: wes-up wes-down xan-off yul-up yul-down (or hint, undo, quit)
+
+      Floor  Up         Down       Desk  Ceiling  Waiting
+      5      -          -          free  free     -
+      4      -          -          free  free     -
+      3      Xan        -          free  -        -
+      2      -          -          -     free     Cal Yul
+      1      Bob        -          -     -        Abe Wes
+      Turn 3 of 24. Pink 0, Cyan 0. Cyan leads.
+      Pink to move: abe-up abe-down bob-off cal-up cal-down (or hint, undo, quit)
+
+      Floor  Up         Down       Desk  Ceiling  Waiting
+      5      -          -          free  free     -
+      4      -          -          free  free     -
+      3      -          -          free  -        -
+      2      -          -          -     free     Cal Xan Yul
+      1      -          Bob        -     -        Abe Wes
+      Turn 2 of 24. Pink 0, Cyan 0. Cyan leads.
+      Cyan to move: wes-up wes-down xan-up xan-down yul-up yul-down (or hint, undo, quit)
+
+      Floor  Up         Down       Desk  Ceiling  Waiting
+      5      -          -          free  free     -
+      4      -          -          free  free     -
+      3      -          -          free  -        -
+      2      -          -          -     free     Bob Cal Xan Yul
+      1      -          -          -     -        Abe Wes
+      Turn 1 of 24. Pink 0, Cyan 0. Cyan leads.
+      Pink to move: abe-up abe-down bob-up bob-down cal-up cal-down (or hint, undo, quit)
+      Nothing to undo.
+
+      Unfinished, with Pink to move.
+
+      """
+    expect read_file("hq.txt") == "# --plan 'pc/ppcc^/_/_^/_^' --closing 24\n"
   })
 }
