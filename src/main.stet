@@ -1,5 +1,6 @@
 // The command line. This is the only module that reads or writes anything.
 import cli
+import file_details
 import io
 import system
 import ./board
@@ -180,6 +181,21 @@ fn ask(history: History, sides: Sides, capacity: Capacity, edit input: io.Reader
 
 data SaveFile { path: Path, heading: Text }
 
+// Neither file need exist yet, and either name may be a link to where the other will be.
+fn is_one_file(first: Path, second: Path) -> Bool {
+  if io.is_same_file(first, second) { return true }
+  (one, other) = (file_details.resolve_link(first), file_details.resolve_link(second))
+  io.is_within(one, other) and io.is_within(other, one)
+}
+
+fn refuse_to_overwrite_save(save: SaveFile?, out: Path) {
+  file = save else return
+  is_at_risk = is_one_file(file.path, out) catch e { fail Stop { exit_code: 3, message: "{e}" } }
+  if is_at_risk {
+    fail Stop { exit_code: 2, message: "the replay would overwrite the saved game" }
+  }
+}
+
 fn resume(start: Game, file: SaveFile) -> History {
   bytes = io.read(file.path) catch e {
     if e.reason is :missing { return History.new(start) }
@@ -218,6 +234,7 @@ fn play_versus(start: Game, drawing: Str, setup: Versus, capacity: Capacity) {
 
   heading = saved_game.heading(drawing, start.building.closing)
   save = setup.save.map(file => SaveFile { path: file.path(), heading })
+  refuse_to_overwrite_save(save, out)
   var history = if save is some(file) { resume(start, file) } else { History.new(start) }
   if not history.now.is_over() { keep(history, save) }
 
@@ -240,6 +257,9 @@ fn play_versus(start: Game, drawing: Str, setup: Versus, capacity: Capacity) {
   }
 
   show("\n")
+
+  // Some clashes only show once the file exists, as on a disk that ignores letter case.
+  refuse_to_overwrite_save(save, out)
   present(history, capacity, out)
 }
 

@@ -278,3 +278,11 @@ test "undo goes back through a resumed game to its start" with scenarios {
     expect read_file("hq.txt") == "# --plan 'pc/ppcc^/_/_^/_^' --closing 24\n"
   })
 }
+
+test "the replay may not overwrite a save file that doesn't exist yet" with scenarios {
+  with_tool(() => {
+    expect run_command("versus -b annex --save new.txt --out ./new.txt", input: "abe-down\n")
+      is CommandResult { exit_code: 2, stdout: "", .. }
+    expect read_file("new.txt") is none
+  })
+}
