@@ -197,8 +197,13 @@ fn refuse_to_overwrite_save(save: SaveFile?, out: Path) {
 }
 
 fn resume(start: Game, file: SaveFile) -> History {
-  bytes = io.read(file.path) catch e {
-    if e.reason is :missing { return History.new(start) }
+  bytes = {
+    found = io.stat(file.path) else return History.new(start)
+
+    // A pipe or a device can't keep a game, and reading one may never end.
+    if found.kind is not :file { fail io.error(file.path, :not_file) }
+    io.read(file.path)
+  } catch e {
     fail Stop { exit_code: 3, message: "{e}" }
   }
 

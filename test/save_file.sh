@@ -50,6 +50,12 @@ for options in '--save hard' '--save link -o /dev/stdout >> replay.svg' '< repla
   cmp -s replay.svg original || fail "changed the game"
 done
 
+# Only a regular file can keep a game.
+mkfifo pipe
+for save in pipe folder /dev/null /dev/full; do
+  refused 3 'timeout 10 "$PROGRAM" versus --save '$save
+done
+
 # The two names come to mean one file only after play has begun.
 command='versus --save game -o late.svg'
 status=0
