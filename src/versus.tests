@@ -1,0 +1,110 @@
+// The rules that must hold however a game of `versus` goes, tried through the real main.
+import random
+import server/scenarios { read_file, run_command }
+import ./building { Closing, Plan }
+import ./commentary
+import ./game { Game, Move }
+import ./hints
+import ./model { Model, any_drawing }
+import ./notation
+import ./playing { with_tool }
+
+// What a session should print. It remembers only the options and the moves that stand, and works
+// everything out afresh from those, so nothing else that was typed can have an effect.
+data Expected {
+  drawing: Text,
+  closing: Int,
+  computers: List<Player?>,  // for Pink and then Cyan
+  seed: u64,
+  positions: Int,
+  moves: List<Move> = [],
+  output: Text = "",
+}
+
+fn Expected.building(self) -> Text {
+  "--plan {@drawing} --closing {@closing} --positions {@positions}"
+}
+
+fn Expected.history(self) -> History {
+  var history = History.new(Game.new(Plan.parse(@drawing, Closing(@closing))))
+  for move in @moves { history.play(move) }
+  history
+}
+
+fn Expected.model(self) -> Model {
+  var model = Model.new(@drawing, @closing)
+  for move in @moves { _ = model.play(move) }
+  model
+}
+
+fn Expected.play(edit self, move: Move) {
+  @output.add(commentary.transcript_line(Turn { before: @history().now, move }))
+  @moves.push(move)
+}
+
+// Goes on until it's a person's turn, or the game is over.
+fn Expected.go_on(edit self) {
+  while @model().winner() is none {
+    computer = @computers[@moves.size % 2] else return @output.add("\n{@model().board()}")
+    @play(players.reply(computer, @history(), @seed, @positions))
+  }
+}
+
+fn Expected.undo(edit self) {
+  for i in reverse 0..@moves.size {
+    if @computers[i % 2] is not none { continue }
+    @moves.truncate(i)
+    return @go_on()
+  }
+
+  @output.add("Nothing to undo.\n")
+}
+
+// Picks a line for the person to type, and acts on it.
+fn Expected.type_a_line(edit self, edit rng: random.Rng) -> Text {
+  line: Text = ["hint", "undo", "undo", "", "abe-sideways", "move", "move", "move"][rng.below(8)]
+  if line == "hint" { @output.add(hints.advice(@history().now, @positions)) }
+  if line == "undo" { @undo() }
+  if line != "move" { return line }
+
+  (word, move) = rng.choice(@model().written_moves()) else panic("the game isn't over")
+  @play(move)
+  @go_on()
+  word
+}
+
+test "hints, mistakes, undoing and resuming never change the game" (seed: u32) with scenarios {
+  var rng = random.new(seed), computers: List<Player?> = [none, none]
+  computers[rng.below(2)] = Player.all.get(rng.below(4))
+  var expected = Expected {
+    drawing: any_drawing(edit rng, 5, 3),
+    closing: rng.between(2, 10),
+    computers,
+    seed: rng.next(),
+    positions: [1, 40, 5000][rng.below(3)],  // The small ones bring in hunches.
+  }
+
+  [pink, cyan] = computers.map(computer => computer?.name else "person") else panic("two sides")
+  options = "{expected.building()} --pink {pink} --cyan {cyan} --seed {expected.seed} --save game"
+  with_tool(() => {
+    for _ in 0..3 {
+      expected.output = ""
+      expected.go_on()
+      var typed = ""
+      for _ in 0..rng.below(10) {
+        if expected.model().winner() is none { typed.add(expected.type_a_line(edit rng) + "\n") }
+      }
+
+      result = run_command("versus {options}", input: typed)
+      standing = expected.moves.map(notation.write_move)
+      played = run_command("play {expected.building()} -o played.svg {standing.join(" ")}")
+      expect result.exit_code == 0 and result.stdout == "{expected.output}\n{played.stdout}"
+      expect read_file("replay.svg") == read_file("played.svg") and saved_moves() == standing
+    }
+  })
+}
+
+fn saved_moves() -> List<Text> {
+  text = read_file("game") else return []
+  text.lines()[1..].map(line => Text(line))
+}
