@@ -219,6 +219,13 @@ fn resume(start: Game, file: SaveFile) -> History {
 }
 
 fn keep(history: History, save: SaveFile?) {
+  claim if succeeds and save is some(file) {
+    last io.save(path, bytes, is_durable) returned _
+      and path == file.path
+      and bytes == saved_game.write(file.heading, history).bytes
+      and is_durable
+  }
+
   file = save else return
   io.save(file.path, saved_game.write(file.heading, history)) catch e {
     fail Stop { exit_code: 3, message: "{e}" }
@@ -227,6 +234,13 @@ fn keep(history: History, save: SaveFile?) {
 
 // Saves the move before it prints it, so that an interruption can't lose one that was seen.
 fn make_move(edit history: History, move: Move, save: SaveFile?) {
+  require history.now.allows(move)
+  claim before show(_) {
+    last keep(kept, file) returned _
+      and file == save
+      and kept.turns == (old history).turns + [Turn { before: (old history).now, move }]
+  }
+
   turn = Turn { before: history.now, move }
   history.play(move)
   keep(history, save)

@@ -1,6 +1,6 @@
 // The rules that must hold however a game of `versus` goes, tried through the real main.
 import random
-import server/scenarios { read_file, run_command }
+import server/scenarios { becomes_true, read_file, run_command, set_disk_fault, start_command }
 import ./building { Closing, Plan }
 import ./commentary
 import ./game { Game, Move }
@@ -107,4 +107,55 @@ test "hints, mistakes, undoing and resuming never change the game" (seed: u32) w
 fn saved_moves() -> List<Text> {
   text = read_file("game") else return []
   text.lines()[1..].map(line => Text(line))
+}
+
+// The moves that a run printed.
+fn announced(output: Str) -> List<Text> {
+  output.lines().filter(line => line.get(2) == '.').map(line => Text(line[10..18].trim()))
+}
+
+const saving = "versus --plan ppcc//_^/_^ --closing 8 --positions 50 --save game"
+
+test "a kill, a power cut or a failing disk never loses a move that was printed" with scenarios {
+  with_tool(() => {
+    typed = "abe-up\nbob-down\n"
+    _ = run_command(saving.replace("game", "rehearsal"), input: typed)
+    whole = read_file("rehearsal") else panic("it was saved")
+
+    result = simulate(() => run_command(saving, input: typed))
+    expect announced(result.stdout).all(move => saved_moves().has(move))
+    expect read_file("game") is not some(text) or whole.starts_with(text) and text.ends_with("\n")
+
+    // Resuming, and typing the rest, leads to the same game.
+    rest = typed.lines().filter(move => not saved_moves().has(Text(move))).join("\n")
+    expect run_command(saving, input: rest).exit_code == 0 and read_file("game") == whole
+  })
+}
+
+test "a move or an undo that can't be saved stops the game with 3, unprinted" with scenarios {
+  with_tool(() => {
+    game = start_command("{saving} --cyan person")
+    game.type_text("abe-up\n")
+    expect becomes_true(1s, () => game.stdout().contains("Cyan to move"))
+    printed = game.stdout()
+
+    set_disk_fault(:full)
+    game.type_text(each("wes-up\n", "undo\n"))
+    expect game.wait_for_exit(1s) == 3 and game.stdout() == printed
+    expect saved_moves() == ["abe-up"]
+  })
+}
+
+test "two runs that share a save file leave one whole game in it" with scenarios {
+  with_tool(() => {
+    games = [0, 1].map(_ => start_command("{saving} --cyan person"))
+    expect becomes_true(1s, () => games.all(game => game.stdout().contains("Pink to move")))
+    simulate(only: [], () => {
+      games[0].type_text("abe-up\nwes-up\nquit\n")
+      games[1].type_text("bob-down\nxan-down\nquit\n")
+      expect games.all(game => game.wait_for_exit(10s) == 0)
+    })
+
+    expect saved_moves() == ["abe-up", "wes-up"] or saved_moves() == ["bob-down", "xan-down"]
+  })
 }
