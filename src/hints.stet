@@ -26,6 +26,10 @@ fn judge_moves(game: Game, capacity: Capacity) -> List<Hint> {
 
   var solver = Solver.new(capacity), hints = List<Hint>()
   for move in board.moves(game) {
+    invariant if is_small(game, capacity) { solver.has_room_for(game) }
+
+    prove leads_to(game, game)
+    proof still_within(game, move)
     verdict = solver.verdict(game.after(move))
     hints.push(Hint { move, wins: verdict.winner == game.mover(), last_turn: verdict.last_turn })
   }

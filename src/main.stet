@@ -266,6 +266,7 @@ fn play_versus(start: Game, drawing: Str, setup: Versus, capacity: Capacity) {
     }
 
     match choice {
+      // allow(slow-guard): it checks once a turn that the move is legal.
       :move(move) => make_move(edit history, move, save)
       :undo(turns_kept) => {
         history.rewind(turns_kept)
