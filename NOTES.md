@@ -47,10 +47,11 @@ None.
 - A hint covers every legal move or none: if one is beyond the solver's reach, it's too hard to judge.
 - `undo` reaches the moves of a resumed game too. It can't reopen a game that's over.
 - The save file is written as play begins, and after each move and undo. A move that can't be saved
-  isn't printed, and there's then no replay.
+  isn't printed, and there's then no replay. A save file that can't be read, or isn't a regular file,
+  exits with 3 too.
 - A save file's first line has to be this game's, exactly, so an empty file is refused. The rest is
   read as `play` reads it, and its comments are lost when it's written. A finished game isn't written.
 - The save file doesn't record the players, the seed or `--positions`, so they may change on resuming.
 - If two runs share a save file, it holds the whole game of whichever wrote last.
 - Before it begins, `versus` refuses to let the replay overwrite the save file, even one that doesn't
-  exist yet, or a file that's redirected to standard input.
+  exist yet, or a file that's redirected to standard input. It checks the save file again at the end.

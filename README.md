@@ -5,12 +5,14 @@ buzzes on, and the line that would have won is played out in the puddle.
 
 Build it with `stet build`, run one of these, and open replay.svg in a browser.
 
+    tmp/main versus --building annex --save game.txt
     tmp/main match --seed 5
     tmp/main match --seed 2 --building annex --pink intern --cyan boss --out annex.svg
     tmp/main play --plan 'pc//_^' abe-down wes-up abe-off wes-off
     tmp/main solve bob-up wes-up abe-up
     tmp/main buildings
 
+- `versus` lets you play, against the computer or another person.
 - `match` has the computer play both sides. A `boss` plays the best move, a `clerk` moves at random
   three times in ten, and an `intern` always does.
 - `play` takes written moves, from the command line or from `--file`, where # begins a comment. A
@@ -18,8 +20,29 @@ Build it with `stet build`, run one of these, and open replay.svg in a browser.
   Cal and Dov, and Cyan has Wes, Xan, Yul and Zed. The game needn't be finished.
 - `solve` prints perfect play from the position after any moves that you give it.
 
-It exits with 1 for a bad move, 2 for other bad input, 3 if the replay can't be saved, and 4 if
-`solve` can't reach an answer.
+It exits with 1 for a bad move, 2 for other bad input, 3 if the replay or the game can't be saved,
+and 4 if `solve` can't reach an answer.
+
+## Playing it yourself
+In `versus`, `--pink` and `--cyan` are each `person`, `boss`, `clerk` or `intern`, and at least one is
+a person. Unless you choose, you're Pink against a clerk, and `--seed` is 0. You see the board before
+each of your turns. `^` marks anyone who is upside down, and `-` means nobody, or no such desk.
+
+    Floor  Up         Down       Desk  Ceiling  Waiting
+    4      -          -          -     -        -
+    3      -          -          -     Bob^     Wes
+    2      -          -          Xan   -        -
+    1      -          Abe        free  free     -
+    Turn 5 of 24. Pink 1, Cyan 1. Pink leads.
+    Pink to move: abe-off (or hint, undo, quit)
+
+Type one move a line, or one of these:
+- `hint` says whether each move wins or loses with perfect play, and on which turn.
+- `undo` takes back a person's latest move, and everything after it. You can repeat it.
+- `quit` stops, as the end of input does. Like a finished game, it prints and saves what `play` would.
+
+`--save FILE` keeps the game as you go, and resumes it if the file exists. Name the same building and
+closing time again, as the file's first line gives them. `play --file` reads the file too.
 
 ## The rules
 1. Each floor has a cabin going up and a cabin going down. Pink moves first.
@@ -72,6 +95,13 @@ For every building and every game. src/rulebook.stet states the rules without us
 - With the default memory, every game with one clerk a side is that small, whatever its plan and
   closing time.
 - A match uses no clock, and no randomness but its seed's. Neither it nor a review loops forever.
+- Each clerk is put in exactly one cell of the board, the one where he really is, and the moves that
+  it offers are exactly the legal ones.
+- A hint covers every legal move, and gives the true winner and last turn for each. There's always
+  one where the position is small in the sense above.
+- A computer's move in `versus` depends only on the options and the game that stands.
+- `undo` goes back to just before the latest move of a side that a person plays.
+- With `--save`, a move is printed only after the game up to that move has been saved durably.
 
 ### Where the proofs stop
 - **The annex is counted.** A search that's proved to miss nothing finds 337,461 positions, so no OOPS
@@ -83,6 +113,8 @@ For every building and every game. src/rulebook.stet states the rules without us
   the transcript then says so.
 - **The proofs begin at a plan and a list of moves, and end at a review.** Reading drawings, moves and
   options is only tested, including which floors have desks. So are the transcript and the picture.
+- **In `versus`, they cover the parts.** The loop that joins them is only tested. So is the text of
+  the board, of a hint and of the save file, including the board's order, marks and free desks.
 - **They don't rule out a panic.** That a move which is played is legal, including a computer
   player's, is checked at run time.
 
@@ -96,8 +128,12 @@ For every building and every game. src/rulebook.stet states the rules without us
   caption, what it shows is compared with the model and the review: each clerk's floor, place and way
   up in the tower and in the puddle, the desks, bulbs, clock, moves and signs, OOPS and its ring. No
   test uses a real browser, or checks the colors of captions, the shapes of letters or the scenery.
+- **`versus`** is given random sessions, with hints, mistakes, undoing and resuming, and has to print
+  what follows from just the moves that stand. The board and the hints are compared with the model. A
+  saved game is tried with kills, power cuts and a failing disk, and with real signals.
 - **The command** is run on a simulated machine, and by the scripts in test/, which also check that
-  a seed repeats, that the SVG is well formed and that it never replaces the file of moves.
+  a seed repeats, that the SVG is well formed and that it never replaces the file of moves or a
+  saved game.
 
 ## As a library
 Only src/main.stet reads or writes anything.
@@ -106,6 +142,7 @@ Only src/main.stet reads or writes anything.
 |-|-|
 | building, game, history | Floor plans, the rules, and a game with its moves |
 | solver, review | Perfect play, and the search for blunders |
-| notation, players | Written moves and seeded matches |
+| notation, players | Written moves, computer players and seeded matches |
+| versus, board, hints, saved_game | Who plays and what undo takes back, the board, hints and the save file |
 | commentary, replay/ | The transcript and the SVG |
 | rulebook, reach, small_games | Proofs about the rules, and about which games the solver can reach |
