@@ -66,6 +66,8 @@ pub fn reply(player: Player, history: History, seed: u64, capacity: Capacity) ->
 }
 
 fn choose_move(player: Player, game: Game, capacity: Capacity, edit rng: random.Rng) -> Move {
+  claim game.allows(result)
+
   slips = rng.below(100) < player.slip_percent
   if slips { any_move(game, edit rng) } else { careful_move(game, capacity, edit rng) }
 }
