@@ -1,7 +1,12 @@
 # Notes
 
 ## Open questions about the spec
-None.
+- **How should an overtime end if nobody ever sits down?** The ticket plays on until a clerk sits, but
+  both players can step on and off forever, and the spec says that every game must end. The spec wins:
+  overtime stops when the office opens again at nine, 192 turns after closing time. If it's still
+  level then, the usual tie-break decides, as in `Pink wins 1-1 in overtime, for getting there first.`
+  Is that the limit and the tie-break that you want? Interns reach it in fewer than 1 in 1,000
+  overtimes at headquarters, 1 in 40 in the skyscraper, and 1 in 8 in the largest plan that was tried.
 
 ## Rules that must always hold
 1. No clerk is ever lost: each is on a real landing, in a cabin or at a real desk of his own.
@@ -17,6 +22,8 @@ None.
 9. The board shows every clerk once, where he really is, and a hint is never wrong.
 10. With `--save`, interrupting the program never loses a move that it has printed and that hasn't
     been undone.
+11. Only a level game goes into overtime, and nobody moves again once a clerk has sat down in it.
+12. Without `--overtime`, the option changes no game, replay or save file, and older saves resume.
 
 ## Other rules
 - A player whose last clerk is riding has to step him off, even on the wrong floor.
@@ -37,11 +44,23 @@ None.
   a pipe can't be traced to their file.
 - `--out /dev/stdout` prints the transcript after the picture, so the output isn't an SVG file.
 
+### With `--overtime`
+- A game that's level at closing time, even 0-0, plays on. The next clerk to sit down wins it for his
+  own team, even if a rival squeezed him out.
+- A win after closing time is "in overtime", even if it seats the whole team. One on the closing turn
+  itself isn't.
+- The solver knows of the limit at nine, so near it a win may be one by the tie-break.
+- The replay's clock says "overtime" from five o'clock if play goes on, and still does at the result.
+- From turn 100, a line of the transcript is one column wider.
+- The save file's first line ends with ` --overtime`. `play --file` takes that line as a comment, so
+  it needs the option too.
+
 ### In `versus`
 - A computer's luck comes from the seed and the moves that stand. So undoing a move and playing it
   again gets the same reply, but a seed needn't play as it does in `match`.
 - The board lists moves by name, up before down, riders earliest first, and those who wait
-  alphabetically. Its leader is whoever would win if the office closed now.
+  alphabetically. Its leader is whoever would win if the office closed now, so with `--overtime`
+  nobody leads a level game.
 - A typed line is one move or one command. Blank lines, surrounding spaces and letter case are
   ignored, but # doesn't begin a comment. Anything else gets `play`'s complaint, and no new board.
 - A hint covers every legal move or none: if one is beyond the solver's reach, it's too hard to judge.
