@@ -6,9 +6,13 @@ pub const max_team_size = 4
 pub type Floor = u8 where it < max_floors  // The ground floor is 0.
 pub type TeamSize = u8 where 1 <= it <= max_team_size
 
-// A turn takes five minutes, so the longest game runs from nine to five.
-pub const max_turns = 96
-pub type Closing = u8 where 1 <= it <= max_turns
+// A turn takes five minutes, so the longest day runs from nine to five.
+const max_closing = 96
+pub type Closing = u8 where 1 <= it <= max_closing
+
+// Every game must end, even if nobody ever sits down, so overtime stops at nine the next morning.
+const max_overtime = 192
+pub const max_turns = max_closing + max_overtime
 
 // The part of a plan that matters once a game has begun. It's small, because the solver keeps a
 // copy with each position.
@@ -17,7 +21,13 @@ pub data Building {
   floor_desks: u16,    // a bit for each floor that has an ordinary desk
   ceiling_desks: u16,  // a bit for each floor that has one bolted to its ceiling
   team_size: TeamSize,
-  closing: Closing,  // the number of turns after which the game stops
+  closing: Closing,    // the number of turns after which the office closes
+  has_overtime: Bool,  // a game that's level at closing time plays on
+}
+
+// No game goes beyond this turn.
+pub fn Building.last_turn(self) -> Int {
+  Int(@closing) + if @has_overtime { max_overtime } else { 0 }
 }
 
 pub fn Building.has_desk(self, floor: Floor, is_on_ceiling: Bool) -> Bool {
@@ -46,7 +56,7 @@ pub table PlanError | message: Str {
 }
 
 // Reads a drawing such as "pc/_/^", which lists the floors from the ground up.
-pub fn Plan.parse(drawing: Str, closing: Closing) -> Plan {
+pub fn Plan.parse(drawing: Str, closing: Closing, has_overtime: Bool = false) -> Plan {
   floors = drawing.split('/').list()
   if not 2 <= floors.size <= max_floors { fail PlanError.floor_count }
 
@@ -74,7 +84,7 @@ pub fn Plan.parse(drawing: Str, closing: Closing) -> Plan {
 
   top = Floor(floors.size - 1)
   Plan {
-    building: Building { top, floor_desks, ceiling_desks, team_size, closing },
+    building: Building { top, floor_desks, ceiling_desks, team_size, closing, has_overtime },
     pink_starts,
     cyan_starts,
   }

@@ -73,7 +73,7 @@ pub table Foul | message: Str {
   not_riding   | "that clerk isn't in a cabin"
 }
 
-type Turns = u8 where it <= max_turns
+type Turns = u16 where it <= max_turns
 
 pub type Game {
   pub readonly building: Building,
@@ -83,7 +83,7 @@ pub type Game {
 }
   claim is_housed(@building, @roster)
   claim is_queued(@roster)
-  claim @turn <= @building.closing
+  claim @turn <= @building.last_turn()
   claim @seated(@leader) >= @seated(@leader.rival())
   claim if @leader is :pink { @seated(:pink) > 0 }
 
@@ -157,11 +157,19 @@ pub fn Game.mover(self) -> Team {
   if @turn % 2 == 0 { :pink } else { :cyan }
 }
 
-pub fn Game.turns_left(self) -> Int { Int(@building.closing) - @turn }
+// The most turns that the game could still take.
+pub fn Game.turns_left(self) -> Int { @building.last_turn() - @turn }
+
+// This is negative in overtime.
+pub fn Game.turns_to_closing(self) -> Int { Int(@building.closing) - @turn }
+
 pub fn Game.seated(self, team: Team) -> Int { count_seated(@roster, team) }
+pub fn Game.is_level(self) -> Bool { @seated(:pink) == @seated(:cyan) }
 
 pub fn Game.is_over(self) -> Bool {
-  @turns_left() <= 0 or max(@seated(:pink), @seated(:cyan)) >= @building.team_size
+  @turns_left() <= 0
+    or (@turns_to_closing() <= 0 and not @is_level())
+    or max(@seated(:pink), @seated(:cyan)) >= @building.team_size
 }
 
 pub fn Game.winner(self) -> Team? {
@@ -231,7 +239,7 @@ pub fn Game.after_step(self, move: Move) -> Roster {
 pub fn Game.after(self, move: Move) -> Game {
   require @allows(move)
 
-  // Every move brings closing time nearer, so every game ends.
+  // Every move brings the last turn nearer, so every game ends.
   claim result.building == @building and result.turn == @turn + 1
 
   // The top of the down shaft is where a cabin arrives once it has crossed.

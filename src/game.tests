@@ -6,8 +6,8 @@ fn up(clerk: ClerkId) -> Move { Move { clerk, step: :on(:up) } }
 fn down(clerk: ClerkId) -> Move { Move { clerk, step: :on(:down) } }
 fn off(clerk: ClerkId) -> Move { Move { clerk, step: :off } }
 
-fn played(drawing: Str, moves: [Move], closing: Closing = 40) -> Game {
-  var game = Game.new(Plan.parse(drawing, closing))
+fn played(drawing: Str, moves: [Move], closing: Closing = 40, has_overtime: Bool = false) -> Game {
+  var game = Game.new(Plan.parse(drawing, closing, has_overtime))
   for move in moves { game = game.after(move) }
   game
 }
@@ -46,6 +46,42 @@ test "at closing time, a tie goes to whoever got there first" {
   expect level.seated(:pink) == 1 and level.seated(:cyan) == 1 and level.winner() == :pink
 }
 
+test "with overtime, only a level game plays on, and the next clerk to sit down ends it" {
+  moves = [up(0), down(1), off(0), off(1), up(2), up(3)]
+  expect played("ppcc/_^/_^", moves[..3], 3, has_overtime: true).winner() == :pink
+  expect played("ppcc/_^/_^", moves[..2], 2, has_overtime: true).winner() is none
+  expect played("ppcc/_^/_^", moves[..3], 2, has_overtime: true).foul(off(1)) == :game_over
+  expect played("ppcc/_^/_^", moves, 4, has_overtime: true).winner() is none
+}
+
+test "in overtime, a clerk who is squeezed out at a desk wins for his own team" {
+  moves = [up(2), down(1), up(0), off(1), off(2), down(3), down(2), down(1)]
+  game = played(Office.annex.drawing, moves[..7], 6, has_overtime: true)
+  expect game.mover() == :cyan and game.ejected_by(down(1)) == 0
+  expect game.after(down(1)).winner() == :pink
+}
+
+// Abe and Wes only hop on and off, between the two lowest floors.
+fn dawdling(turns: Int) -> List<Move> {
+  List.filled_by(turns, turn => [down(0), down(1), off(0), off(1)][turn % 4])
+}
+
+test "an overtime in which nobody sits down ends after 192 turns, by the usual tie-break" {
+  closing = Closing(each(1, 4, 63, 64, 96))
+  moves = dawdling(Int(closing) + 192)
+  expect played("pc//_^", moves[..moves.size - 1], closing, has_overtime: true).winner() is none
+  expect played("pc//_^", moves, closing, has_overtime: true).winner() == :cyan
+}
+
+test "at the end of overtime, a tie goes to whoever got there first, unless someone sits down" {
+  one_each = [up(2), up(3), off(2), off(3)]
+  level = played("pc/p/c^/_/_^", one_each + dawdling(192), 4, has_overtime: true)
+  expect level.seated(:cyan) == 1 and level.winner() == :pink
+
+  just_in_time = dawdling(192) + [up(0), up(1), off(0)]
+  expect played("pc//_^", just_in_time, 3, has_overtime: true).winner() == :pink
+}
+
 test "each foul has its reason" {
   game = played("ppcc/_^/_^", [up(0), up(1)])
   expect game.foul(up(4)) == :absent and game.foul(up(3)) == :out_of_turn
@@ -71,8 +107,14 @@ fn expect_same(game: Game, model: Model) {
 }
 
 // Returns how many squeezes there were.
-fn play_against_model(drawing: Str, closing: Closing, edit rng: random.Rng) -> Int {
-  var game = Game.new(Plan.parse(drawing, closing)), model = Model.new(drawing, closing)
+fn play_against_model(
+  drawing: Str,
+  closing: Closing,
+  edit rng: random.Rng,
+  has_overtime: Bool = false,
+) -> Int {
+  var game = Game.new(Plan.parse(drawing, closing, has_overtime))
+  var model = Model.new(drawing, closing, has_overtime)
   var squeezes = 0
   expect_same(game, model)
   while rng.choice(model.moves()) is some(any_move) {
@@ -99,6 +141,11 @@ test "random games match the model" (office: Office, seed: u32) {
 test "random games on any plan match the model" (closing: Closing, seed: u32) {
   var rng = random.new(seed)
   _ = play_against_model(any_drawing(edit rng), closing, edit rng)
+}
+
+test "random games with overtime match the model" (closing: Closing, seed: u32) {
+  var rng = random.new(seed)
+  _ = play_against_model(any_drawing(edit rng), closing, edit rng, has_overtime: true)
 }
 
 test "the random plans have every size, and their games have squeezes" {

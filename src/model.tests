@@ -9,6 +9,7 @@ import ./game { Clerk, ClerkId, Move, Place, Step, Team }
 pub type Model {
   floors: List<Text>,  // as they're drawn
   closing: Int,
+  has_overtime: Bool,
   staff: List<Int>,
   ring: List<List<Int>>,
   landings: Map<Int, Int>,  // from a clerk to his floor
@@ -16,9 +17,11 @@ pub type Model {
   flipped: List<Bool> = List.filled(8, false),
   sat_down: List<Int> = [],  // in order
   pub readonly turns: Int = 0,
+  is_in_overtime: Bool = false,  // it was level at closing time, and played on
+  decider: Int? = none,          // the clerk who sat down in overtime
 }
 
-pub fn Model.new(drawing: Str, closing: Int) -> Model {
+pub fn Model.new(drawing: Str, closing: Int, has_overtime: Bool = false) -> Model {
   floors = drawing.split('/').map(symbols => Text(symbols))
   var landings = Map<Int, Int>()
   for (letter, first) in [("p", 0), ("c", 1)] {
@@ -32,7 +35,7 @@ pub fn Model.new(drawing: Str, closing: Int) -> Model {
   }
 
   ring = List.filled(2 * floors.size, List<Int>())
-  Model { floors, closing, staff: landings.keys().sorted(), ring, landings }
+  Model { floors, closing, has_overtime, staff: landings.keys().sorted(), ring, landings }
 }
 
 pub fn Model.clerk_count(self) -> Int { @staff.size }
@@ -65,6 +68,7 @@ fn Model.put_out(edit self, clerk: Int, stop: Int) {
   if @floors[desk.0].contains(if desk.1 { "^" } else { "_" }) and not @desks.has(desk) {
     @desks[desk] = clerk
     @sat_down.push(clerk)
+    if @is_in_overtime { @decider = clerk }
   } else {
     @landings[clerk] = desk.0
   }
@@ -89,6 +93,7 @@ pub fn Model.play(edit self, move: Move) -> Int? {
   for rider in @ring[@floors.size - 1] { @flipped[rider] = not @flipped[rider] }
   @ring.insert(0, @ring.pop() else panic("there are cabins"))
   @turns += 1
+  if @has_overtime and @turns == @closing { @is_in_overtime = @seated(:pink) == @seated(:cyan) }
   ejected
 }
 
@@ -118,8 +123,12 @@ pub fn Model.clerk(self, id: Int) -> Clerk {
 // Returns the game as it would be if the office closed now.
 fn Model.closed(self) -> Model { Model { ..self, closing: @turns } }
 
-// The winner has the most clerks seated, or else seated that many first.
+// The winner has the most clerks seated, or else seated that many first. In overtime it's the team
+// of the next clerk to sit down, if one does in the sixteen hours before the office opens again.
 pub fn Model.winner(self) -> Team? {
+  if @decider is some(clerk) { return side_of(clerk) }
+  if @is_in_overtime and 5 * (@turns - @closing) < 16 * 60 { return none }
+
   (pinks, cyans) = (@seated(:pink), @seated(:cyan))
   if @turns < @closing and 2 * max(pinks, cyans) < @staff.size { return none }
   if pinks != cyans {

@@ -61,7 +61,7 @@ const max_score = max_turns + 1
 type Target = Int where -max_score <= it <= max_score + 1
 
 // What earlier searches have shown about a position's score.
-data Bounds { reached: i8, missed: i8 }
+data Bounds { reached: i16, missed: i16 }
 
 // The number of positions that a solver may remember.
 pub type Capacity = Int where it >= 1
@@ -109,7 +109,7 @@ fn Solver.reaches(edit self, game: Game, target: Target) -> Bool {
   if target > left { return false }
   if target <= -left { return true }
 
-  var bounds = Bounds { reached: i8(-left), missed: i8(left + 1) }
+  var bounds = Bounds { reached: i16(-left), missed: i16(left + 1) }
   if @known.get(game) is some(earlier) {
     if target <= earlier.reached {
       proof lower_is_easier(game, target, earlier.reached)
@@ -125,7 +125,7 @@ fn Solver.reaches(edit self, game: Game, target: Target) -> Bool {
   }
 
   is_reached = @move_that_reaches(game, target) is not none
-  if is_reached { bounds.reached = i8(target) } else { bounds.missed = i8(target) }
+  if is_reached { bounds.reached = i16(target) } else { bounds.missed = i16(target) }
   prove every root: Game {
     if @has_room_for(root) { @known.size < @capacity }
   } by {
@@ -217,7 +217,7 @@ pub fn Solver.verdict(edit self, game: Game) -> Verdict {
   proof score_tells_turn(game, score)
   Verdict {
     winner: if score > 0 { game.mover() } else { game.mover().rival() },
-    last_turn: game.building.closing + 1 - score.abs(),
+    last_turn: game.building.last_turn() + 1 - score.abs(),
   }
 }
 

@@ -54,6 +54,50 @@ test "on any plan, it agrees with minimax on the model" (seed: u32) {
   }
 }
 
+// Overtime is too long for minimax to see its end, so this looks only as far as a given turn.
+fn wins_by(model: Model, team: Team, last_turn: Int) -> Bool {
+  if model.turns > last_turn { return false }
+  if model.winner() is some(winner) { return winner == team }
+  if model.mover() == team {
+    model.moves().any(move => wins_by(model.after(move), team, last_turn))
+  } else {
+    model.moves().all(move => wins_by(model.after(move), team, last_turn))
+  }
+}
+
+fn expect_quickest_win(model: Model, verdict: Verdict) {
+  expect wins_by(model, verdict.winner, verdict.last_turn)
+  expect not wins_by(model, verdict.winner, verdict.last_turn - 1)
+}
+
+test "with overtime, it finds the model's quickest win" (seed: u32) {
+  var rng = random.new(seed), solver = Solver.new(100_000)
+  (drawing, closing) = (any_drawing(edit rng, 5, 2), rng.between(1, 8))
+  var game = Game.new(Plan.parse(drawing, Closing(closing), has_overtime: true))
+  var model = Model.new(drawing, closing, has_overtime: true)
+  while rng.choice(model.moves()) is some(move) {
+    verdict = solver.verdict(game)
+    if verdict.last_turn - model.turns <= 5 or model.clerk_count() == 2 {
+      expect_quickest_win(model, verdict)
+    }
+
+    (game, model) = (game.after(move), model.after(move))
+  }
+}
+
+test "it's right all through the longest overtime, and knows when that ends" {
+  var solver = Solver.new(100_000)
+  var game = Game.new(Plan.parse("pc////_^", 96, has_overtime: true))
+  var model = Model.new("pc////_^", 96, has_overtime: true)
+  for turn in 0..288 {
+    expect_quickest_win(model, solver.verdict(game))
+    move = Move { clerk: u8(turn % 2), step: if turn % 4 < 2 { :on(:down) } else { :off } }
+    (game, model) = (game.after(move), model.after(move))
+  }
+
+  expect solver.verdict(game) == Verdict { winner: :cyan, last_turn: 288 }
+}
+
 test "perfect play in the annex includes a squeeze" {
   var solver = Solver.new(100_000)
   line = solver.best_line(Game.new(Office.annex.plan()))

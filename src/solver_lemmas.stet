@@ -58,7 +58,7 @@ proof fn sign_tells_winner(game: Game, score: Int) {
 proof fn margin_tells_turn(game: Game, margin: Int) {
   require margin >= 1
 
-  spec last_turn = game.building.closing + 1 - margin
+  spec last_turn = game.building.last_turn() + 1 - margin
   claim can_win_by(game, game.mover(), last_turn) == can_score(game, margin)
   claim can_win_by(game, game.mover().rival(), last_turn) == not can_score(game, 1 - margin)
 
@@ -77,7 +77,7 @@ proof fn score_tells_turn(game: Game, score: Int) {
   require is_score(game, score), score != 0
 
   spec margin = if score > 0 { score } else { -score }
-  claim is_quickest_win(game, rightful_winner(game), game.building.closing + 1 - margin)
+  claim is_quickest_win(game, rightful_winner(game), game.building.last_turn() + 1 - margin)
 
   sign_tells_winner(game, score)
   margin_tells_turn(game, margin)
@@ -105,7 +105,7 @@ proof fn best_move_keeps_ending(game: Game, move: Move, score: Int) {
   next = game.after(move)
   prove is_score(next, -score)
   score_tells_turn(next, -score)
-  end = game.building.closing + 1 - if score > 0 { score } else { -score }
+  end = game.building.last_turn() + 1 - if score > 0 { score } else { -score }
   prove every last_turn: Int {
     if is_quickest_win(next, rightful_winner(next), last_turn) { last_turn == end }
   } by {
