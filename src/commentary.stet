@@ -50,17 +50,23 @@ pub fn describe_result(game: Game) -> Text {
   winner = game.winner() else return "Unfinished, with {game.mover().title} to move."
   won = game.seated(winner)
   lost = game.seated(winner.rival())
-  how = if won == game.building.team_size {
+  when = if game.turns_to_closing() < 0 {
+    " in overtime"
+  } else if won == game.building.team_size {
     ""
-  } else if won > lost {
-    " at closing time"
-  } else if won > 0 {
-    " at closing time, for getting there first"
   } else {
-    " at closing time, for moving second"
+    " at closing time"
   }
 
-  "{winner.title} wins {won}-{lost}{how}."
+  why = if won > lost {
+    ""
+  } else if won > 0 {
+    ", for getting there first"
+  } else {
+    ", for moving second"
+  }
+
+  "{winner.title} wins {won}-{lost}{when}{why}."
 }
 
 pub fn transcript_line(turn: Turn) -> Text {

@@ -22,6 +22,7 @@ data Options {
   building: Office?,  // a built-in floor plan (headquarters if you don't choose)
   plan: Text?,  // your own floor plan, from the ground up, such as pc/_/^
   closing: Closing?,  // stop the game after this many turns
+  overtime: Bool,  // if it's level at closing time, play on until a clerk sits down
   positions: Capacity = default_capacity,  // how many positions the solver may remember
   command: Command,
 } where building is none or plan is none, "choose --building or --plan, not both"
@@ -82,7 +83,8 @@ fn Options.drawing(self) -> Text { @plan else @office().drawing }
 
 fn opening(options: Options) -> Game {
   usual_closing = if options.plan is none { options.office().closing } else { closing_for_own_plan }
-  plan = Plan.parse(options.drawing(), options.closing else usual_closing) catch e {
+  closing = options.closing else usual_closing
+  plan = Plan.parse(options.drawing(), closing, options.overtime) catch e {
     fail Stop { exit_code: 2, message: "--plan: {e.message}" }
   }
 
@@ -251,7 +253,7 @@ fn play_versus(start: Game, drawing: Str, setup: Versus, capacity: Capacity) {
   out = replay_path(setup.out)
   refuse_to_overwrite(none, out)
 
-  heading = saved_game.heading(drawing, start.building.closing)
+  heading = saved_game.heading(drawing, start.building)
   save = setup.save.map(file => SaveFile { path: file.path(), heading })
   refuse_to_overwrite_save(save, out)
   var history = if save is some(file) { resume(start, file) } else { History.new(start) }

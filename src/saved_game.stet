@@ -1,11 +1,12 @@
 // The file that `versus --save` keeps. Its heading is a comment, so `play --file` can read it too.
-import ./building { Closing }
+import ./building { Building }
 import ./game { Game }
 import ./history { History }
 import ./notation
 
-pub fn heading(drawing: Str, closing: Closing) -> Text {
-  "# --plan '{drawing}' --closing {closing}"
+pub fn heading(drawing: Str, building: Building) -> Text {
+  overtime = if building.has_overtime { " --overtime" } else { "" }
+  "# --plan '{drawing}' --closing {building.closing}{overtime}"
 }
 
 pub fn write(heading: Str, history: History) -> Text {
