@@ -87,7 +87,9 @@ pub fn draw(game: Game) -> Text {
   }
 
   score = "Pink {game.seated(:pink)}, Cyan {game.seated(:cyan)}"
-  text.add("Turn {game.turn + 1} of {game.building.closing}. {score}. {game.leader.title} leads.\n")
+  period = if game.turns_to_closing() > 0 { " of {game.building.closing}" } else { ", overtime" }
+  leader = if game.building.has_overtime and game.is_level() { "Nobody" } else { game.leader.title }
+  text.add("Turn {game.turn + 1}{period}. {score}. {leader} leads.\n")
   choices = moves(game).map(notation.write_move).join(" ")
   text + "{game.mover().title} to move: {choices} (or hint, undo, quit)\n"
 }

@@ -32,10 +32,15 @@ test "anyone who is upside down is marked, and a tie's leader is whoever got the
   ]
 }
 
-test "on any plan, every board of a game is the model's" (closing: Closing, seed: u32) {
+test "on any plan, every board of a game is the model's" (
+  closing: Closing,
+  has_overtime: Bool,
+  seed: u32,
+) {
   var rng = random.new(seed)
   drawing = any_drawing(edit rng)
-  var game = Game.new(Plan.parse(drawing, closing)), model = Model.new(drawing, closing)
+  var game = Game.new(Plan.parse(drawing, closing, has_overtime))
+  var model = Model.new(drawing, closing, has_overtime)
   while rng.choice(model.moves()) is some(move) {
     expect draw(game) == model.board()
     (game, model) = (game.after(move), model.after(move))

@@ -182,9 +182,16 @@ pub fn Model.board(self) -> Text {
     lines.push(line)
   }
 
-  leader = @closed().winner() else panic("there are no draws")
+  is_level = @seated(:pink) == @seated(:cyan)
+  leader: Text = if @has_overtime and is_level {
+    "Nobody"
+  } else {
+    (@closed().winner() else panic("there are no draws")).title
+  }
+
+  turn = if @is_in_overtime { "{@turns + 1}, overtime" } else { "{@turns + 1} of {@closing}" }
   score = "Pink {@seated(:pink)}, Cyan {@seated(:cyan)}"
-  lines.push("Turn {@turns + 1} of {@closing}. {score}. {leader.title} leads.")
+  lines.push("Turn {turn}. {score}. {leader} leads.")
   choices = @written_moves().map(((word, _)) => word).join(" ")
   lines.push("{@mover().title} to move: {choices} (or hint, undo, quit)")
   lines.join("\n") + "\n"

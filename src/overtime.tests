@@ -146,3 +146,102 @@ test "a saved game resumes only with the same choice" with scenarios {
     }
   })
 }
+
+test "undo goes back across closing time, and the game resumes in overtime" with scenarios {
+  with_tool(() => {
+    command = "versus -b annex --closing 6 --overtime --cyan person --save game.txt"
+    write_file("game.txt", "{heading} --overtime\n{opening_moves}")
+    first = run_command(command, input: "wes-up\nhint\nundo\nwes-up\nbob-up\n")
+    expect first.exit_code == 0
+    expect first.stdout == """
+
+      Floor  Up         Down       Desk  Ceiling  Waiting
+      4      Abe        -          free  free     -
+      3      -          -          free  -        -
+      2      -          -          -     free     -
+      1      -          -          -     -        Bob Wes Xan
+      Turn 6 of 6. Pink 0, Cyan 0. Nobody leads.
+      Cyan to move: wes-up wes-down xan-up xan-down (or hint, undo, quit)
+       6. Cyan  wes-up    Wes steps on, going up. Abe goes over the top.
+
+      Floor  Up         Down       Desk  Ceiling  Waiting
+      4      -          Abe^       free  free     -
+      3      -          -          free  -        -
+      2      Wes        -          -     free     -
+      1      -          -          -     -        Bob Xan
+      Turn 7, overtime. Pink 0, Cyan 0. Nobody leads.
+      Pink to move: abe-off bob-up bob-down (or hint, undo, quit)
+      abe-off   wins on turn 7
+      bob-up    loses on turn 8
+      bob-down  loses on turn 8
+
+      Floor  Up         Down       Desk  Ceiling  Waiting
+      4      Abe        -          free  free     -
+      3      -          -          free  -        -
+      2      -          -          -     free     -
+      1      -          -          -     -        Bob Wes Xan
+      Turn 6 of 6. Pink 0, Cyan 0. Nobody leads.
+      Cyan to move: wes-up wes-down xan-up xan-down (or hint, undo, quit)
+       6. Cyan  wes-up    Wes steps on, going up. Abe goes over the top.
+
+      Floor  Up         Down       Desk  Ceiling  Waiting
+      4      -          Abe^       free  free     -
+      3      -          -          free  -        -
+      2      Wes        -          -     free     -
+      1      -          -          -     -        Bob Xan
+      Turn 7, overtime. Pink 0, Cyan 0. Nobody leads.
+      Pink to move: abe-off bob-up bob-down (or hint, undo, quit)
+       7. Pink  bob-up    Bob steps on, going up.
+
+      Floor  Up         Down       Desk  Ceiling  Waiting
+      4      -          -          free  free     -
+      3      Wes        Abe^       free  -        -
+      2      Bob        -          -     free     -
+      1      -          -          -     -        Xan
+      Turn 8, overtime. Pink 0, Cyan 0. Nobody leads.
+      Cyan to move: wes-off xan-up xan-down (or hint, undo, quit)
+
+       1. Pink  abe-down  Abe steps on, going down.
+       2. Cyan  xan-down  Xan steps on, going down.
+       3. Pink  bob-down  Bob steps on, going down.
+       4. Cyan  xan-off   Xan steps off on 1.
+       5. Pink  bob-off   Bob steps off on 1.
+       6. Cyan  wes-up    Wes steps on, going up. Abe goes over the top.
+       7. Pink  bob-up    Bob steps on, going up.
+          OOPS! Pink had a win: abe-off
+      Unfinished, with Cyan to move.
+
+      """
+
+    second = run_command("{command} --pink boss", input: "xan-up\n")
+    expect second.exit_code == 0
+    expect second.stdout == """
+
+      Floor  Up         Down       Desk  Ceiling  Waiting
+      4      -          -          free  free     -
+      3      Wes        Abe^       free  -        -
+      2      Bob        -          -     free     -
+      1      -          -          -     -        Xan
+      Turn 8, overtime. Pink 0, Cyan 0. Nobody leads.
+      Cyan to move: wes-off xan-up xan-down (or hint, undo, quit)
+       8. Cyan  xan-up    Xan steps on, going up.
+       9. Pink  bob-off   Bob steps off at the desk on 3. Wes goes over the top.
+
+       1. Pink  abe-down  Abe steps on, going down.
+       2. Cyan  xan-down  Xan steps on, going down.
+       3. Pink  bob-down  Bob steps on, going down.
+       4. Cyan  xan-off   Xan steps off on 1.
+       5. Pink  bob-off   Bob steps off on 1.
+       6. Cyan  wes-up    Wes steps on, going up. Abe goes over the top.
+       7. Pink  bob-up    Bob steps on, going up.
+          OOPS! Pink had a win: abe-off
+       8. Cyan  xan-up    Xan steps on, going up.
+          OOPS! Cyan had a win: wes-off
+       9. Pink  bob-off   Bob steps off at the desk on 3. Wes goes over the top.
+      Pink wins 1-0 in overtime.
+
+      """
+    expect read_file("game.txt")
+      == "{heading} --overtime\n{opening_moves}wes-up\nbob-up\nxan-up\nbob-off\n"
+  })
+}

@@ -14,6 +14,7 @@ import ./playing { with_tool }
 data Expected {
   drawing: Text,
   closing: Int,
+  has_overtime: Bool,
   computers: List<Player?>,  // for Pink and then Cyan
   seed: u64,
   positions: Int,
@@ -22,17 +23,18 @@ data Expected {
 }
 
 fn Expected.building(self) -> Text {
-  "--plan {@drawing} --closing {@closing} --positions {@positions}"
+  overtime = if @has_overtime { " --overtime" } else { "" }
+  "--plan {@drawing} --closing {@closing}{overtime} --positions {@positions}"
 }
 
 fn Expected.history(self) -> History {
-  var history = History.new(Game.new(Plan.parse(@drawing, Closing(@closing))))
+  var history = History.new(Game.new(Plan.parse(@drawing, Closing(@closing), @has_overtime)))
   for move in @moves { history.play(move) }
   history
 }
 
 fn Expected.model(self) -> Model {
-  var model = Model.new(@drawing, @closing)
+  var model = Model.new(@drawing, @closing, @has_overtime)
   for move in @moves { _ = model.play(move) }
   model
 }
@@ -73,12 +75,14 @@ fn Expected.type_a_line(edit self, edit rng: random.Rng) -> Text {
   word
 }
 
-test "hints, mistakes, undoing and resuming never change the game" (seed: u32) with scenarios {
+test "hints, mistakes, undoing and resuming never change the game" (has_overtime: Bool, seed: u32)
+    with scenarios {
   var rng = random.new(seed), computers: List<Player?> = [none, none]
   computers[rng.below(2)] = Player.all.get(rng.below(4))
   var expected = Expected {
     drawing: any_drawing(edit rng, 5, 3),
     closing: rng.between(2, 10),
+    has_overtime,
     computers,
     seed: rng.next(),
     positions: [1, 40, 5000][rng.below(3)],  // The small ones bring in hunches.
