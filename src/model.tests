@@ -17,8 +17,8 @@ pub type Model {
   flipped: List<Bool> = List.filled(8, false),
   sat_down: List<Int> = [],  // in order
   pub readonly turns: Int = 0,
-  is_in_overtime: Bool = false,  // it was level at closing time, and played on
-  decider: Int? = none,          // the clerk who sat down in overtime
+  pub readonly is_in_overtime: Bool = false,  // it was level at closing time, and played on
+  decider: Int? = none,                       // the clerk who sat down in overtime
 }
 
 pub fn Model.new(drawing: Str, closing: Int, has_overtime: Bool = false) -> Model {

@@ -81,16 +81,23 @@ fn forecast(game: Game, favorite: Team?) -> Html {
   "{label(left_x, 580, 18, :white, heading)}{answer}"
 }
 
-// The office closes at five, and a turn takes five minutes.
+// The office closes at five, and a turn takes five minutes. Overtime may run past midnight.
 fn time_of_day(game: Game) -> Text {
-  minutes = 17 * 60 - 5 * game.turns_left()
-  hour = minutes / 60
+  minutes = 17 * 60 - 5 * game.turns_to_closing()
+  hour = minutes / 60 % 24
   "{(hour + 11) % 12 + 1}:{(minutes % 60).zero_pad(2)} {if hour < 12 { "AM" } else { "PM" }}"
 }
 
 fn clock(game: Game) -> Html {
-  left = game.turns_left()
-  note = if left == 0 { "closing time" } else { "{left.with_noun("turn", "turns")} to closing" }
+  left = game.turns_to_closing()
+  note = if left > 0 {
+    "{left.with_noun("turn", "turns")} to closing"
+  } else if left == 0 and game.is_over() {
+    "closing time"
+  } else {
+    "overtime"
+  }
+
   Html.join([
     label(right_x, 96, 52, :amber, time_of_day(game)),
     label(right_x, 130, 18, :white, note),

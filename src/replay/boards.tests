@@ -13,6 +13,13 @@ test "the clock counts down to five, from nine at the earliest" {
     == ["9:00 AM", "11:55 AM", "12:00 PM", "1:00 PM", "4:55 PM"]
 }
 
+test "in overtime, the clock runs on past five and past midnight" {
+  start = Game.new(Plan.parse("pc//_^", 4, has_overtime: true))
+  history = notation.play_written(start, "abe-down wes-down abe-off wes-off ".repeat(49))
+  expect [4, 5, 87, 88, 100, 196].map(turn => time_of_day(history.turns[turn - 1].after()))
+    == ["5:00 PM", "5:05 PM", "11:55 PM", "12:00 AM", "1:00 AM", "9:00 AM"]
+}
+
 test "the boards list the moves, mark a blunder and give the result" {
   text = boards_for("abe-down wes-up abe-off wes-off", 10_000)
   for words in [">abe-down<", ">wes-off<", "Wes steps off at the desk on 3.", "Cyan wins 1-0."] {

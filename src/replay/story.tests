@@ -128,10 +128,12 @@ fn scoreboard(model: Model, review: Review) -> List<Text> {
   ["CLERKS SEATED", scores[0], scores[1], heading, favorite.map(wins) else "the solver can't say"]
 }
 
-fn clock(turns_left: Int) -> List<Text> {
-  hours = ["9", "10", "11", "12", "1", "2", "3", "4", "5"]
+fn clock(turns_left: Int, is_in_overtime: Bool) -> List<Text> {
+  hours = ["9", "10", "11", "12", "1", "2", "3", "4", "5", "6", "7", "8"]
   since_nine = 8 * 60 - 5 * turns_left
-  time = "{hours[since_nine / 60]}:{(since_nine % 60).zero_pad(2)} {if since_nine < 180 { "AM" } else { "PM" }}"
+  half = if 3 * 60 <= since_nine < 15 * 60 { "PM" } else { "AM" }
+  time = "{hours[since_nine / 60 % 12]}:{(since_nine % 60).zero_pad(2)} {half}"
+  if is_in_overtime { return [time, "overtime"] }
   match turns_left {
     0 => [time, "closing time"]
     1 => [time, "1 turn to closing"]
@@ -157,7 +159,8 @@ fn expect_to_see(view: View, scene: Scene, drawing: Str, review: Review) {
   turns = scene.tower.turns
   expect view.read(:scoreboard) == scoreboard(scene.tower, review)
   expect view.read(:move_list)
-    == clock(review.history.start.building.closing - turns) + moves_so_far(turns, review)
+    == clock(review.history.start.building.closing - turns, scene.tower.is_in_overtime)
+      + moves_so_far(turns, review)
   expect view.banners() == scene.banners and view.ringed() == scene.ringed
   expect view.read(:puddle_left) == scene.puddle_left
   expect view.read(:puddle_right) == scene.puddle_right
@@ -171,7 +174,8 @@ fn expect_to_see(view: View, scene: Scene, drawing: Str, review: Review) {
 }
 
 fn expect_faithful(drawing: Str, review: Review) {
-  scenes = storyboard(Model.new(drawing, review.history.start.building.closing), review)
+  building = review.history.start.building
+  scenes = storyboard(Model.new(drawing, building.closing, building.has_overtime), review)
   svg = replay.svg(review)
   expect svg.contains("{commentary.describe_result(review.history.now)}</title>")
   views = watch(svg)
@@ -193,6 +197,17 @@ test "a replay shows a written game" {
     ("_^/_/pc^/pc", 20, "bob-up xan-down abe-down xan-off abe-off"),  // a squeeze
   )
   expect_faithful(drawing, reviewed(drawing, Closing(closing), moves))
+}
+
+test "a replay shows overtime, but only in a game that was level at closing time" {
+  (drawing, closing, moves) = each(
+    ("c/ppc^/_/_^", 6, "bob-up wes-down abe-up wes-off bob-off xan-down bob-down wes-down"),
+    ("ppcc/_^/_^", 3, "abe-up wes-up abe-off"),            // it isn't level
+    ("ppcc/_^/_^", 4, "abe-up wes-down abe-off wes-off"),  // it stops at five, unfinished
+    ("pc//_^", 1, "abe-down wes-up abe-off wes-off"),      // the puddle goes into overtime too
+  )
+  start = Game.new(Plan.parse(drawing, Closing(closing), has_overtime: true))
+  expect_faithful(drawing, Review.new(notation.play_written(start, moves), 100_000))
 }
 
 fn random_review(drawing: Str, closing: Closing, capacity: Int, edit rng: random.Rng) -> Review {
