@@ -3,10 +3,10 @@
 ## Open questions about the spec
 - **How should an overtime end if nobody ever sits down?** The ticket plays on until a clerk sits, but
   both players can step on and off forever, and the spec says that every game must end. The spec wins:
-  overtime stops when the office opens again at nine, 192 turns after closing time. If it's still
-  level then, the usual tie-break decides, as in `Pink wins 1-1 in overtime, for getting there first.`
-  Is that the limit and the tie-break that you want? Interns reach it in fewer than 1 in 1,000
-  overtimes at headquarters, 1 in 40 in the skyscraper, and 1 in 8 in the largest plan that was tried.
+  overtime stops after a whole day, 288 turns after closing time. If it's still level then,
+  the usual tie-break decides, as in `Pink wins 1-1 in overtime, for getting there first.`
+  Is that the limit and the tie-break that you want? In 6,000 matches between interns, none
+  reached it at headquarters, and two did in the skyscraper.
 
 ## Rules that must always hold
 1. No clerk is ever lost: each is on a real landing, in a cabin or at a real desk of his own.
@@ -49,7 +49,7 @@
   own team, even if a rival squeezed him out.
 - A win after closing time is "in overtime", even if it seats the whole team. One on the closing turn
   itself isn't.
-- The solver knows of the limit at nine, so near it a win may be one by the tie-break.
+- The solver knows of overtime's limit, so near it a win may be one by the tie-break.
 - The replay's clock says "overtime" from five o'clock if play goes on, and still does at the result.
 - From turn 100, a line of the transcript is one column wider.
 - The save file's first line ends with ` --overtime`. `play --file` takes that line as a comment, so

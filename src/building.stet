@@ -10,8 +10,8 @@ pub type TeamSize = u8 where 1 <= it <= max_team_size
 const max_closing = 96
 pub type Closing = u8 where 1 <= it <= max_closing
 
-// Every game must end, even if nobody ever sits down, so overtime stops at nine the next morning.
-const max_overtime = 192
+// Every game must end, even if nobody ever sits down, so overtime stops after a whole day.
+const max_overtime = 288
 pub const max_turns = max_closing + max_overtime
 
 // The part of a plan that matters once a game has begun. It's small, because the solver keeps a

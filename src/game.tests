@@ -66,19 +66,19 @@ fn dawdling(turns: Int) -> List<Move> {
   List.filled_by(turns, turn => [down(0), down(1), off(0), off(1)][turn % 4])
 }
 
-test "an overtime in which nobody sits down ends after 192 turns, by the usual tie-break" {
+test "an overtime in which nobody sits down ends after 288 turns, by the usual tie-break" {
   closing = Closing(each(1, 4, 63, 64, 96))
-  moves = dawdling(Int(closing) + 192)
+  moves = dawdling(Int(closing) + 288)
   expect played("pc//_^", moves[..moves.size - 1], closing, has_overtime: true).winner() is none
   expect played("pc//_^", moves, closing, has_overtime: true).winner() == :cyan
 }
 
 test "at the end of overtime, a tie goes to whoever got there first, unless someone sits down" {
   one_each = [up(2), up(3), off(2), off(3)]
-  level = played("pc/p/c^/_/_^", one_each + dawdling(192), 4, has_overtime: true)
+  level = played("pc/p/c^/_/_^", one_each + dawdling(288), 4, has_overtime: true)
   expect level.seated(:cyan) == 1 and level.winner() == :pink
 
-  just_in_time = dawdling(192) + [up(0), up(1), off(0)]
+  just_in_time = dawdling(288) + [up(0), up(1), off(0)]
   expect played("pc//_^", just_in_time, 3, has_overtime: true).winner() == :pink
 }
 

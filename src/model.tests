@@ -124,10 +124,10 @@ pub fn Model.clerk(self, id: Int) -> Clerk {
 fn Model.closed(self) -> Model { Model { ..self, closing: @turns } }
 
 // The winner has the most clerks seated, or else seated that many first. In overtime it's the team
-// of the next clerk to sit down, if one does in the sixteen hours before the office opens again.
+// of the next clerk to sit down, if one does within 24 hours.
 pub fn Model.winner(self) -> Team? {
   if @decider is some(clerk) { return side_of(clerk) }
-  if @is_in_overtime and 5 * (@turns - @closing) < 16 * 60 { return none }
+  if @is_in_overtime and 5 * (@turns - @closing) < 24 * 60 { return none }
 
   (pinks, cyans) = (@seated(:pink), @seated(:cyan))
   if @turns < @closing and 2 * max(pinks, cyans) < @staff.size { return none }

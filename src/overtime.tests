@@ -99,7 +99,7 @@ test "a team that's seated on the closing turn doesn't win in overtime" with sce
 
 test "an overtime that nobody wins still ends, and says how it was decided" with scenarios {
   with_tool(() => {
-    dawdling = "abe-down wes-down abe-off wes-off ".repeat(48)
+    dawdling = "abe-down wes-down abe-off wes-off ".repeat(72)
     for (plan, opening, result) in [
       (
         "pc//_^",
@@ -115,7 +115,7 @@ test "an overtime that nobody wins still ends, and says how it was decided" with
       command = "play --plan {plan} --closing 4 --overtime -f -"
       expect run_command(command, input: "{opening} {dawdling}").stdout.ends_with("\n{result}\n")
       expect run_command(command, input: "{opening} {dawdling} abe-up").stderr
-        == "clerks: move 197, abe-up: the game is already over\n"
+        == "clerks: move 293, abe-up: the game is already over\n"
     }
   })
 }

@@ -89,13 +89,13 @@ test "it's right all through the longest overtime, and knows when that ends" {
   var solver = Solver.new(100_000)
   var game = Game.new(Plan.parse("pc////_^", 96, has_overtime: true))
   var model = Model.new("pc////_^", 96, has_overtime: true)
-  for turn in 0..288 {
+  for turn in 0..384 {
     expect_quickest_win(model, solver.verdict(game))
     move = Move { clerk: u8(turn % 2), step: if turn % 4 < 2 { :on(:down) } else { :off } }
     (game, model) = (game.after(move), model.after(move))
   }
 
-  expect solver.verdict(game) == Verdict { winner: :cyan, last_turn: 288 }
+  expect solver.verdict(game) == Verdict { winner: :cyan, last_turn: 384 }
 }
 
 test "perfect play in the annex includes a squeeze" {

@@ -15,9 +15,10 @@ test "the clock counts down to five, from nine at the earliest" {
 
 test "in overtime, the clock runs on past five and past midnight" {
   start = Game.new(Plan.parse("pc//_^", 4, has_overtime: true))
-  history = notation.play_written(start, "abe-down wes-down abe-off wes-off ".repeat(49))
-  expect [4, 5, 87, 88, 100, 196].map(turn => time_of_day(history.turns[turn - 1].after()))
-    == ["5:00 PM", "5:05 PM", "11:55 PM", "12:00 AM", "1:00 AM", "9:00 AM"]
+  history = notation.play_written(start, "abe-down wes-down abe-off wes-off ".repeat(73))
+  expect [4, 5, 87, 88, 100, 196, 232, 292].map(
+    turn => time_of_day(history.turns[turn - 1].after())
+  ) == ["5:00 PM", "5:05 PM", "11:55 PM", "12:00 AM", "1:00 AM", "9:00 AM", "12:00 PM", "5:00 PM"]
 }
 
 test "the boards list the moves, mark a blunder and give the result" {
