@@ -3,10 +3,10 @@
 ## Open questions about the spec
 - **How should an overtime end if nobody ever sits down?** The ticket plays on until a clerk sits, but
   both players can step on and off forever, and the spec says that every game must end. The spec wins:
-  overtime stops after a whole day, 288 turns after closing time. If it's still level then,
-  the usual tie-break decides, as in `Pink wins 1-1 in overtime, for getting there first.`
-  Is that the limit and the tie-break that you want? In 6,000 matches between interns, none
-  reached it at headquarters, and two did in the skyscraper.
+  overtime stops after a whole day, 288 turns after closing time. If it's still level then, the usual
+  tie-break decides, as in `Pink wins 1-1 in overtime, for getting there first.` Is that the limit and
+  the tie-break that you want? Of 6,000 matches between interns in each, none reached it at
+  headquarters, and two did in the skyscraper.
 
 ## Rules that must always hold
 1. No clerk is ever lost: each is on a real landing, in a cabin or at a real desk of his own.

@@ -27,8 +27,17 @@ spec fn has_seated_all(game: Game, team: Team) -> Bool {
   every rank in 0..game.building.team_size { is_seated(game, team, rank) }
 }
 
+spec fn is_tied(game: Game) -> Bool { at_desks(game, :pink) == at_desks(game, :cyan) }
+
+// With overtime, a level game plays on past closing time, for a day of five-minute turns at most.
+spec fn plays_on(game: Game) -> Bool {
+  game.building.has_overtime and is_tied(game) and game.turn < game.building.closing + 24 * 12
+}
+
 pub spec fn is_finished(game: Game) -> Bool {
-  game.turn == game.building.closing or has_seated_all(game, :pink) or has_seated_all(game, :cyan)
+  (game.turn >= game.building.closing and not plays_on(game))
+    or has_seated_all(game, :pink)
+    or has_seated_all(game, :cyan)
 }
 
 // On your turn, step one of your clerks into a cabin on his floor, or out of his cabin.

@@ -103,26 +103,27 @@ pub proof fn one_clerk_a_side_is_small(game: Game) {
   }
 }
 
-const clerk_numbers = max_floors * 16
+// The game would be over if either clerk were seated. So Cyan leads, and desks need no numbers.
+const clerk_numbers = max_floors * 6
 const position_numbers = max_turns * 2 * clerk_numbers * clerk_numbers
 
 spec fn clerk_number(clerk: Clerk) -> Int {
   claim 0 <= result < clerk_numbers
 
   place = match clerk.place {
-    :landing => 0
-    :desk => 1
-    :cabin(:up) => 2
-    :cabin(:down) => 3
+    :landing | :desk => 0
+    :cabin(:up) => 1
+    :cabin(:down) => 2
   }
 
-  16 * clerk.floor + 4 * place + 2 * Int(clerk.is_upside_down) + Int(clerk.is_second)
+  6 * clerk.floor + 2 * place + Int(clerk.is_upside_down)
 }
 
 spec fn position_number(game: Game) -> Int {
   claim if not game.is_over() { 0 <= result < position_numbers }
 
-  moment = 2 * game.turn + Int(game.leader is :pink)
+  // If the two share a cabin, one's place in it tells the other's.
+  moment = 2 * game.turn + Int(game.roster[0].is_second)
   (moment * clerk_numbers + clerk_number(game.roster[0])) * clerk_numbers
     + clerk_number(game.roster[1])
 }
