@@ -103,6 +103,73 @@ pub proof fn cyan_wins_if_nobody_sits_down(game: Game) {
   the_seated_are_counted(game, :pink)
 }
 
+pub proof fn only_a_level_game_goes_into_overtime(game: Game, move: Move) {
+  require game.turn >= game.building.closing
+  claim if game.allows(move) { game.building.has_overtime and is_tied(game) }
+
+  a_game_ends_when_the_rules_say(game)
+}
+
+// With overtime, nobody loses by the tie-break until it has lasted a whole day.
+pub proof fn a_level_game_plays_on(game: Game) {
+  require game.building.has_overtime, is_tied(game)
+  claim (game.winner() is not none) == (game.turn == game.building.closing + 288)
+
+  the_seated_are_counted(game, :pink)
+  the_seated_are_counted(game, :cyan)
+}
+
+// It doesn't matter whose move put him there.
+pub proof fn the_next_to_sit_down_wins(game: Game, move: Move, team: Team, rank: Int) {
+  require game.turn >= game.building.closing, game.allows(move)
+  require not is_seated(game, team, rank), is_seated(game.after(move), team, rank)
+
+  claim game.after(move).winner() == team
+  claim every another: Move { not game.after(move).allows(another) }
+
+  next = game.after(move)
+  only_a_level_game_goes_into_overtime(game, move)
+  a_turn_seats_at_most_one(game, move)
+  prove every other in 0..game.building.team_size {
+    if is_seated(game, team, other) { is_seated(next, team, other) }
+  }
+
+  more_are_seated(game, next, team, rank)
+  prove at_desks(next, team) > at_desks(next, team.rival())
+  prove is_finished(next)
+  the_most_seated_wins(next, team, team.rival())
+}
+
+proof fn more_are_seated(game: Game, next: Game, team: Team, rank: Int) {
+  require next.building == game.building
+  require not is_seated(game, team, rank), is_seated(next, team, rank)
+  require every other in 0..game.building.team_size {
+    if is_seated(game, team, other) { is_seated(next, team, other) }
+  }
+
+  claim at_desks(next, team) > at_desks(game, team)
+
+  the_seated_are_counted(game, team)
+  the_seated_are_counted(next, team)
+}
+
+// However the players dawdle, they can't keep a game going for ever.
+pub proof fn every_game_ends(history: History) {
+  spec building = history.start.building
+  claim history.turns.size <= building.closing + if building.has_overtime { 288 } else { 0 }
+
+  turns_are_counted(history, history.turns.size)
+}
+
+proof fn turns_are_counted(history: History, turns: Int) {
+  require 0 <= turns <= history.turns.size
+  claim position(history, turns).turn == history.start.turn + turns
+  claim position(history, turns).building == history.start.building
+  decreases turns
+
+  if turns > 0 { turns_are_counted(history, turns - 1) }
+}
+
 // The winner of a tie had that many seated at a time when the loser still had fewer. Nobody leaves
 // a desk, so that can only be true of one of them.
 pub proof fn a_tie_goes_to_whoever_got_there_first(history: History, winner: Team, loser: Team) {
