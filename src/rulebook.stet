@@ -130,13 +130,7 @@ pub proof fn the_next_to_sit_down_wins(game: Game, move: Move, team: Team, rank:
   next = game.after(move)
   only_a_level_game_goes_into_overtime(game, move)
   a_turn_seats_at_most_one(game, move)
-  prove every other in 0..game.building.team_size {
-    if is_seated(game, team, other) { is_seated(next, team, other) }
-  }
-
   more_are_seated(game, next, team, rank)
-  prove at_desks(next, team) > at_desks(next, team.rival())
-  prove is_finished(next)
   the_most_seated_wins(next, team, team.rival())
 }
 
