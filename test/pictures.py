@@ -12,6 +12,7 @@ COMMANDS = [
     "match --seed 21",
     f"match {LARGEST} --seed 3 --pink intern --cyan intern",
     f"match {LARGEST} --seed 3 --positions 200000",
+    f"play {LARGEST} --overtime --positions 200000" + " abe-down wes-down abe-off wes-off" * 96,
 ]
 
 for command in COMMANDS:

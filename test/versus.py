@@ -51,6 +51,15 @@ assert game.wait() == 0 and "at closing time" in ending
 assert ending == start(f"play {options} -f longest -o played.svg").communicate()[0]
 subprocess.run(["cmp", "replay.svg", "played.svg"], check=True)
 
+# With overtime the same dawdling goes on for another day, and still ends. It resumes at closing time.
+with open("overtime", "w") as file:
+    print("# --plan 'ppppcccc/////_^/_^/_^/_^' --closing 96 --overtime", *moves, sep="\n", file=file)
+game = start(f"versus {options} --overtime --cyan person --save overtime")
+output = game.communicate("\n".join(moves * 4))[0]
+assert game.returncode == 0 and saved_moves("overtime") == moves * 4
+assert "Turn 384, overtime. Pink 0, Cyan 0. Nobody leads." in output and "Turn 385" not in output
+assert "Cyan wins 0-0 in overtime, for moving second." in output
+
 # A move is shown, and already saved, while the boss is still thinking about his reply.
 for stop in [signal.SIGINT, signal.SIGHUP, signal.SIGKILL]:
     game = start(f"versus {LARGEST} --cyan boss --save {stop.name}")
