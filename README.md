@@ -42,7 +42,8 @@ Type one move a line, or one of these:
 - `quit` stops, as the end of input does. Like a finished game, it prints and saves what `play` would.
 
 `--save FILE` keeps the game as you go, and resumes it if the file exists. Name the same building and
-closing time again, as the file's first line gives them. `play --file` reads the file too.
+closing time again, and any `--overtime`, as the file's first line gives them. `play --file` reads the
+file too.
 
 ## The rules
 1. Each floor has a cabin going up and a cabin going down. Pink moves first.
@@ -54,6 +55,9 @@ closing time again, as the file's first line gives them. `play --file` reads the
    that's his way up. There's a desk for everyone, but half of them are on the ceiling.
 6. The first player to seat every clerk wins. At closing time, whoever has more seated wins. A tie
    goes to whoever reached that number first, and 0-0 goes to Cyan, so there are no draws.
+7. With `--overtime`, a game that's level at closing time plays on. The next clerk to sit down wins it
+   for his own team, even if a rival squeezed him out. Every game must end, so if nobody has sat down
+   after a whole day, which is 288 more turns, the tie is settled as in rule 6.
 
 ## Buildings
 | `--building` | Floors | Clerks each | Turns | The solver |
@@ -80,8 +84,10 @@ For every building and every game. src/rulebook.stet states the rules without us
 - A turn flips exactly the clerks who cross the top. Riders move one stop, and those who wait stay put.
 - A cabin never holds three. A third ejects the earlier of the two onto that floor, and whoever leaves
   a cabin sits down exactly when there's a free desk that's his way up.
-- Every move brings closing time one turn nearer, and there's a legal move until the game is over.
-  That's exactly when a team is seated or the office closes.
+- There's a legal move until the game is over. That's exactly when a team is seated or the office
+  closes, unless rule 7 plays on. No game outlasts closing time, or with overtime 288 turns more.
+- Only a level game goes into overtime, and only with that option. It goes on until that limit or until
+  a clerk sits down, and then his team wins and nobody moves again.
 - The seated are counted correctly, and the winner is the one that rule 6 names, ties included.
 - Whenever the solver names a winner, that player can force a win by those rules. Its line ends in
   that win, on the earliest turn that can be forced against the best defense.
@@ -93,7 +99,7 @@ For every building and every game. src/rulebook.stet states the rules without us
 - In any building, wherever a position is as small as that, a boss plays a best move and the review
   says who has a won game.
 - With the default memory, every game with one clerk a side is that small, whatever its plan and
-  closing time.
+  closing time, and with or without overtime.
 - A match uses no clock, and no randomness but its seed's. Neither it nor a review loops forever.
 - Each clerk is put in exactly one cell of the board, the one where he really is, and the moves that
   it offers are exactly the legal ones.
@@ -105,12 +111,14 @@ For every building and every game. src/rulebook.stet states the rules without us
 
 ### Where the proofs stop
 - **The annex is counted.** A search that's proved to miss nothing finds 337,461 positions, so no OOPS
-  is missed there. A test runs that count, for the usual closing time only.
+  is missed there. A test runs that count, for the usual closing time only, and without overtime.
 - **Headquarters is only tested.** It has too many positions for that argument, and relies on the
   search skipping most of them. Each of the 260,138 positions in its first eight moves was solved
   once, and the hardest took 805,710 of the default 4 million. A script tries the hardest of those,
   and some random games. Other plans with two or more clerks a side may have unjudged openings, and
   the transcript then says so.
+- **With overtime, the solver's reach in both of those is only tested.** Every move of 600 matches
+  between interns was judged in each. A script tries some of them, and two hard openings.
 - **The proofs begin at a plan and a list of moves, and end at a review.** Reading drawings, moves and
   options is only tested, including which floors have desks. So are the transcript and the picture.
 - **In `versus`, they cover the parts.** The loop that joins them is only tested. So is the text of
@@ -122,6 +130,8 @@ For every building and every game. src/rulebook.stet states the rules without us
 - **The rules, the solver and the transcript** are compared with a separate model, src/model.tests,
   which reads the drawing and lists the legal moves by itself. The rules are tried on random plans of
   every size, and on every short game of a few small plans. The solver is compared with plain minimax.
+  With overtime, the rules, the solver and the board are compared with the model too, and so are a few
+  written replays.
 - **A boss** is checked to play the solver's move wherever the solver has one, which is far more
   positions than the proof covers.
 - **The picture** is played by a small SVG viewer, for written and random games. At the end of each
