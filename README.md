@@ -76,7 +76,10 @@ the last move that's beyond its reach and all those before it are reported as to
 get no OOPS.
 
 ## What's proved
-For every building and every game. src/rulebook.stet states the rules without using the game's code.
+These hold for every building and every game. src/rulebook.stet and the claims in src/game.stet state
+the rules separately from the code that plays them.
+
+**The rules**
 - Clerks start upright, where the plan puts them. Every clerk is always on a floor that exists: on its
   landing, in one of its cabins or at one of its desks. No two share a desk, and nobody who is seated
   ever moves.
@@ -84,47 +87,53 @@ For every building and every game. src/rulebook.stet states the rules without us
 - A turn flips exactly the clerks who cross the top. Riders move one stop, and those who wait stay put.
 - A cabin never holds three. A third ejects the earlier of the two onto that floor, and whoever leaves
   a cabin sits down exactly when there's a free desk that's his way up.
-- There's a legal move until the game is over. That's exactly when a team is seated or the office
-  closes, unless rule 7 plays on. No game outlasts closing time, or with overtime 288 turns more.
-- Only a level game goes into overtime, and only with that option. It goes on until that limit or until
-  a clerk sits down, and then his team wins and nobody moves again.
-- The seated are counted correctly, and the winner is the one that rule 6 names, ties included.
-- Whenever the solver names a winner, that player can force a win by those rules. Its line ends in
-  that win, on the earliest turn that can be forced against the best defense.
+- There's a legal move until the game is over. It's over exactly when a team is seated or the office
+  closes, unless it goes into overtime.
+- A game goes into overtime only if it's level at closing time, and only with `--overtime`. The next
+  clerk to sit down wins it for his team, and nobody moves again. If nobody sits, it ends after 288
+  more turns.
+- The seated are counted correctly, and the winner is the one that rules 6 and 7 name, ties included.
+
+**The solver, OOPS and hints**
+- Whenever the solver names a winner, that player can force a win. The line that it gives ends in that
+  win, on the earliest turn that can be forced against the best defense.
 - Among the moves that are judged, OOPS goes to exactly those that turn a won game into a lost one.
-  Each comes with such a line from just before that move, which the player who blundered wins.
-- A move is always judged if fewer unfinished positions can arise from just before it than the solver
-  may remember. So is every move after one that's judged. In a game that's as small as that from its
-  start, the solver always answers, and a boss who starts with a won game wins it.
-- In any building, wherever a position is as small as that, a boss plays a best move and the review
-  says who has a won game.
-- With the default memory, every game with one clerk a side is that small, whatever its plan and
+  Each comes with the line that would have won. Once a move is judged, so is every later one.
+- A hint that's given covers every legal move, with the true winner and last turn for each.
+
+**When the solver is sure to answer.** Call a position *small* if fewer unfinished positions can arise
+from it than `--positions` allows. The solver often answers for larger ones too, but that isn't proved.
+- In a small position, the solver says who wins, there's a hint, a boss plays a best move, and
+  whatever move is played gets judged.
+- In a `match` that's small from its start, a boss who starts with a won game wins it.
+- With the default `--positions`, every game with one clerk a side is small, whatever its plan and
   closing time, and with or without overtime.
-- A match uses no clock, and no randomness but its seed's. Neither it nor a review loops forever.
+
+**`match` and `versus`**
+- A match uses no clock, and no randomness but its seed's. Neither playing it nor judging its moves
+  loops forever.
+- A computer's move in `versus` depends only on the options and the moves that haven't been undone.
 - Each clerk is put in exactly one cell of the board, the one where he really is, and the moves that
   it offers are exactly the legal ones.
-- A hint covers every legal move, and gives the true winner and last turn for each. There's always
-  one where the position is small in the sense above.
-- A computer's move in `versus` depends only on the options and the game that stands.
 - `undo` goes back to just before the latest move of a side that a person plays.
-- With `--save`, a move is printed only after the game up to that move has been saved durably.
+- With `--save`, a move is printed only after the save file for that move has been written durably.
+  That the file resumes as the same game is only tested.
 
 ### Where the proofs stop
-- **The annex is counted.** A search that's proved to miss nothing finds 337,461 positions, so no OOPS
-  is missed there. A test runs that count, for the usual closing time only, and without overtime.
-- **Headquarters is only tested.** It has too many positions for that argument, and relies on the
-  search skipping most of them. Each of the 260,138 positions in its first eight moves was solved
+- **The annex is small at its usual closing time, without overtime,** so no OOPS is missed there. A
+  test counts its 337,461 positions, with a search that's proved to miss none.
+- **That every move at headquarters is judged is only tested.** It isn't small, so it relies on the
+  search skipping most positions. Each of the 260,138 positions in its first eight moves was solved
   once, and the hardest took 805,710 of the default 4 million. A script tries the hardest of those,
-  and some random games. Other plans with two or more clerks a side may have unjudged openings, and
+  and some random games. Other plans with two or more clerks a side may have unjudged moves, and
   the transcript then says so.
 - **With overtime, the solver's reach in both of those is only tested.** Every move of 600 matches
   between interns was judged in each. A script tries some of them, and two hard openings.
-- **The proofs begin at a plan and a list of moves, and end at a review.** Reading drawings, moves and
-  options is only tested, including which floors have desks. So are the transcript and the picture.
-- **In `versus`, they cover the parts.** The loop that joins them is only tested. So is the text of
-  the board, of a hint and of the save file, including the board's order, marks and free desks.
-- **They don't rule out a panic.** That a move which is played is legal, including a computer
-  player's, is checked at run time.
+- **What's read and what's shown are only tested.** That covers reading plans, moves and options,
+  including which floors have desks. It also covers the transcript, the picture, and the text of a
+  hint and of the board, including its order, marks, free desks and score line.
+- **In `versus`, the loop that takes turns and acts on what you type is only tested.**
+- **The proofs don't rule out a panic.** Some checks that a move is legal are made as it's played.
 
 ## What's tested
 - **The rules, the solver and the transcript** are compared with a separate model, src/model.tests,
