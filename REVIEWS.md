@@ -46,3 +46,40 @@ README.md or NOTES.md allows each of these, but each could hurt a user. The wors
 
 NOTES.md's "A finished game isn't written" is only true of a game that's already over when it's
 resumed. The move that ends a game is saved, as it should be.
+
+## 2027-01-06, a second look at the same code (eff9e4e)
+**One minor bug was found.** It gives no wrong answer and loses no game.
+
+### The bug: `--save` makes `versus` refuse an `--out` that it can write
+- **Input,** in bash:
+  `echo abe-up | tmp/main versus -b annex --save game.txt --out >(gzip > replay.svgz)`
+- **The right answer** is to play, keep game.txt, send the replay to gzip and exit with 0. The ticket
+  that added `versus` (a70fba8) has `--out` work as in `match`, which takes this output. So do `play`,
+  and `versus` without `--save`. README.md's exit 3 is for a replay or a game that can't be saved.
+- **What it did:** printed `clerks: "/dev/fd/63": access is denied` and exited with 3, with no board,
+  save file or replay. A named pipe, /dev/stdout and /dev/stderr all work with `--save`.
+
+### What else was tried
+- The build from before overtime (b2e7c78) against this one, on 600 random plans, each with a match and
+  a `versus` game that the old build saved and the new one resumed. All the output, save files and
+  replays were the same.
+- 4,421 matches that outgrew a small `--positions`. Judging never stopped at a move that `solve` could
+  settle, and no hint just after it was withheld where `solve` could answer for every move.
+- A search for slow stalemates in overtime: 2,000 solves, 5,000 matches on tall plans with two clerks a
+  side, and 79 between bosses with three. The slowest took 56 s. In 979 matches at headquarters with
+  both `--closing 96` and `--overtime`, every move was judged. The skyscraper took at most 298 MB.
+- A real terminal, with Ctrl-C, Ctrl-D, an arrow key and a hang-up. Closed and full standard streams,
+  odd file names, a save file deleted or its folder moved during play, 100 MB of comments, and 100,000
+  undos.
+
+### For the owner to decide
+These are in addition to the six above.
+
+7. **`versus` finds out that `--out` can't be written only after the game, and then shows no result or
+   OOPS.** Type `abe-up`, `wes-up` and `quit` into `versus -b annex --cyan person -o replays/x.svg`, with
+   no such folder. It exits with 3. Without `--save`, the moves have to be typed again to get the
+   review. Should it check before play, or print the review anyway?
+8. **Just opening a saved game erases its comments,** as NOTES.md allows. Add `# my note` to an
+   unfinished save file, resume it and type `quit`. The note is gone, with no warning.
+9. **A second `--file` silently replaces the first.** With `abe-up wes-up` in one and `bob-up xan-up` in
+   two, `play -b annex -f one -f two` judges `bob-up` as move 1, and exits with 0. Should it refuse?
