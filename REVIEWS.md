@@ -71,6 +71,9 @@ resumed. The move that ends a game is saved, as it should be.
 - A real terminal, with Ctrl-C, Ctrl-D, an arrow key and a hang-up. Closed and full standard streams,
   odd file names, a save file deleted or its folder moved during play, 100 MB of comments, and 100,000
   undos.
+- 40 whole replays in Chromium, with 117 OOPS and 20 squeezes. After every turn, each clerk's floor,
+  place and way up agreed with a separate model, in the tower and in the puddle. Of 1,715 samples, 14
+  differed, all at the very instant that a replay loops, where its last frame was still showing.
 
 ### For the owner to decide
 These are in addition to the six above.
