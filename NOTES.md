@@ -1,12 +1,7 @@
 # Notes
 
 ## Open questions about the spec
-- **How should an overtime end if nobody ever sits down?** The ticket plays on until a clerk sits, but
-  both players can step on and off forever, and the spec says that every game must end. The spec wins:
-  overtime stops after a whole day, 288 turns after closing time. If it's still level then, the usual
-  tie-break decides, as in `Pink wins 1-1 in overtime, for getting there first.` Is that the limit and
-  the tie-break that you want? Of 6,000 matches between interns in each, none reached it at
-  headquarters, and two did in the skyscraper.
+None.
 
 ## Rules that must always hold
 1. No clerk is ever lost: each is on a real landing, in a cabin or at a real desk of his own.
@@ -23,6 +18,7 @@
 10. With `--save`, interrupting the program never loses a move that it has printed and that hasn't
     been undone.
 11. Only a level game goes into overtime, and nobody moves again once a clerk has sat down in it.
+    If nobody sits, it stops 288 turns after closing time, and the usual tie-break decides.
 12. Without `--overtime`, the option changes no game, replay or save file, and older saves resume.
 
 ## Other rules
