@@ -20,6 +20,8 @@ None.
 11. Only a level game goes into overtime, and nobody moves again once a clerk has sat down in it.
     If nobody sits, it stops 288 turns after closing time, and the usual tie-break decides.
 12. Without `--overtime`, the option changes no game, replay or save file, and older saves resume.
+13. A saved game is never played, solved or judged with another plan, closing time or overtime than
+    its own.
 
 ## Other rules
 - A player whose last clerk is riding has to step him off, even on the wrong floor.
@@ -38,6 +40,9 @@ None.
 - An illegal move stops `play` before anything is saved. Otherwise an earlier replay is overwritten,
   but the file of moves never is, even if it's redirected to standard input. Moves that come through
   a pipe can't be traced to their file.
+- For `play` and `solve`, a plan agrees with a save's if each floor has the same desks and clerks, in
+  any order. A save's first line is valid only as `versus` would write it, and is just a comment if
+  anything comes before it.
 - `--out /dev/stdout` prints the transcript after the picture, so the output isn't an SVG file.
 
 ### With `--overtime`
@@ -48,8 +53,7 @@ None.
 - The solver knows of overtime's limit, so near it a win may be one by the tie-break.
 - The replay's clock says "overtime" from five o'clock if play goes on, and still does at the result.
 - From turn 100, a line of the transcript is one column wider.
-- The save file's first line ends with ` --overtime`. `play --file` takes that line as a comment, so
-  it needs the option too.
+- The save file's first line ends with ` --overtime`.
 
 ### In `versus`
 - A computer's luck comes from the seed and the moves that stand. So undoing a move and playing it

@@ -42,8 +42,10 @@ Type one move a line, or one of these:
 - `quit` stops, as the end of input does. Like a finished game, it prints and saves what `play` would.
 
 `--save FILE` keeps the game as you go, and resumes it if the file exists. Name the same building and
-closing time again, and any `--overtime`, as the file's first line gives them. `play --file` reads the
-file too.
+closing time again, and any `--overtime`, as the file's first line gives them.
+
+`play --file` and `solve --file` read a save too, and take the plan, closing time and overtime from
+its first line. They exit with 2 if that line is damaged, or if an option that you give disagrees.
 
 ## The rules
 1. Each floor has a cabin going up and a cabin going down. Pink moves first.
@@ -150,6 +152,8 @@ from it than `--positions` allows. The solver often answers for larger ones too,
 - **`versus`** is given random sessions, with hints, mistakes, undoing and resuming, and has to print
   what follows from just the moves that stand. The board and the hints are compared with the model. A
   saved game is tried with kills, power cuts and a failing disk, and with real signals.
+- **Saved games** on random plans are given to `play` and `solve`, which have to read each as its own
+  game, and refuse any option that names another.
 - **The command** is run on a simulated machine, and by the scripts in test/, which also check that
   a seed repeats, that the SVG is well formed and that it never replaces the file of moves or a
   saved game.

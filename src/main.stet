@@ -91,9 +91,34 @@ fn opening(options: Options) -> Game {
   Game.new(plan)
 }
 
+// An option that's left out agrees with any game, and a building's usual closing time doesn't
+// count.
+fn Options.agree_with(self, saved: Plan) -> Bool {
+  (closing, has_overtime) = (saved.building.closing, saved.building.has_overtime)
+  if @closing is some(given) and given != closing { return false }
+  if @overtime and not has_overtime { return false }
+  if @building is none and @plan is none { return true }
+  (Plan.parse(@drawing(), closing, has_overtime) == saved) catch _ { false }
+}
+
+// A save's moves belong to the game that its first line names, and any others to the options' game.
+fn opening_for(moves: Str, options: Options) -> Game {
+  line = saved_game.first_line(moves)
+  if not saved_game.is_meant_as_heading(line) { return opening(options) }
+
+  plan = saved_game.read_heading(line)
+    else fail Stop { exit_code: 2, message: "the saved game's first line isn't valid: {line}" }
+
+  if not options.agree_with(plan) {
+    fail Stop { exit_code: 2, message: "the options don't agree with the saved game: {line}" }
+  }
+
+  Game.new(plan)
+}
+
 fn decode(bytes: [u8]) -> Text { bytes.utf8_lossy().trim_prefix("\u{feff}") }
 
-fn read_game(start: Game, file: cli.FileOrDash?, moves: [Text]) -> History {
+fn read_game(options: Options, file: cli.FileOrDash?, moves: [Text]) -> History {
   var text = ""
   if file is some(source) {
     bytes = io.reader_or_stdin(source.path()).read_all() catch e {
@@ -103,9 +128,9 @@ fn read_game(start: Game, file: cli.FileOrDash?, moves: [Text]) -> History {
     text = decode(bytes) + "\n"
   }
 
-  notation.play_written(start, text + moves.join("\n")) catch e {
-    fail Stop { exit_code: 1, message: e.message() }
-  }
+  text.add(moves.join("\n"))
+  start = opening_for(text, options)
+  notation.play_written(start, text) catch e { fail Stop { exit_code: 1, message: e.message() } }
 }
 
 fn print_text(text: Str) {
@@ -292,22 +317,25 @@ fn list_buildings() {
 }
 
 fn run(options: Options) {
-  start = opening(options)
   match options.command {
     :play(moves, play) => {
       out = replay_path(play.out)
-      history = read_game(start, play.file, moves)
+      history = read_game(options, play.file, moves)
       if play.file is some(source) { refuse_to_overwrite(source.path(), out) }
       present(history, options.positions, out)
     }
-    :versus(setup) => play_versus(start, options.drawing(), setup, options.positions)
+    :versus(setup) => play_versus(opening(options), options.drawing(), setup, options.positions)
     :seeded(setup) => {
+      start = opening(options)
       history = players.play_match(start, setup.pink, setup.cyan, setup.seed, options.positions)
       present(history, options.positions, replay_path(setup.out))
     }
     :solve(moves, solve) =>
-      print_solution(read_game(start, solve.file, moves).now, options.positions)
-    :buildings => list_buildings()
+      print_solution(read_game(options, solve.file, moves).now, options.positions)
+    :buildings => {
+      _ = opening(options)  // Every command refuses a bad --plan.
+      list_buildings()
+    }
   }
 }
 

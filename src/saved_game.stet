@@ -1,5 +1,5 @@
-// The file that `versus --save` keeps. Its heading is a comment, so `play --file` can read it too.
-import ./building { Building }
+// The file that `versus --save` keeps. Its heading is a comment, so it's also a file of moves.
+import ./building { Building, Closing, Plan }
 import ./game { Game }
 import ./history { History }
 import ./notation
@@ -9,6 +9,20 @@ pub fn heading(drawing: Str, building: Building) -> Text {
   "# --plan '{drawing}' --closing {building.closing}{overtime}"
 }
 
+pub fn first_line(text: Str) -> Str { text.cut('\n').0.cut('\r').0 }
+
+// Such a line is never taken for an ordinary comment, even if the rest of it is damaged.
+pub fn is_meant_as_heading(line: Str) -> Bool { line.starts_with("# --plan") }
+
+// Returns none unless the line is exactly the heading of some game.
+pub fn read_heading(line: Str) -> Plan? {
+  [_, _, quoted, _, turns, ..] = line.words().list() else return none
+  drawing = quoted.trim_chars("'")
+  closing = try Closing.of(try turns.to_int())
+  plan = Plan.parse(drawing, closing, line.ends_with(" --overtime")) catch _ { return none }
+  if line == heading(drawing, plan.building) { plan } else { none }
+}
+
 pub fn write(heading: Str, history: History) -> Text {
   "{heading}\n" + history.turns.map(turn => "{notation.write_move(turn.move)}\n").join("")
 }
@@ -16,6 +30,6 @@ pub fn write(heading: Str, history: History) -> Text {
 pub data OtherGame {}
 
 pub fn read(heading: Str, start: Game, text: Str) -> History {
-  if text.cut('\n').0.cut('\r').0 != heading { fail OtherGame {} }
+  if first_line(text) != heading { fail OtherGame {} }
   notation.play_written(start, text)
 }

@@ -3,7 +3,7 @@ import server/scenarios { CommandResult, read_file, run_command, write_file }
 import ./playing { with_tool }
 
 const saving = "versus --plan pc//_^ --closing 9 --cyan person --save game"
-const first_line = "# --plan 'pc//_^' --closing 9"
+const plan_line = "# --plan 'pc//_^' --closing 9"
 
 test "the file is there from the start, and follows every move and undo" with scenarios {
   with_tool(() => {
@@ -14,17 +14,17 @@ test "the file is there from the start, and follows every move and undo" with sc
       ("wes-down\nhint\nabe-up\nquit\n", "abe-down\nwes-down\n"),
     ] {
       expect run_command(saving, input: typed).exit_code == 0
-      expect read_file("game") == "{first_line}\n{moves}"
+      expect read_file("game") == "{plan_line}\n{moves}"
     }
   })
 }
 
 test "a file that was edited by hand is read as play reads it" with scenarios {
   with_tool(() => {
-    write_file("game", "{first_line}\nabe-up\nwes-up\n")
+    write_file("game", "{plan_line}\nabe-up\nwes-up\n")
     plain = run_command(saving)
     for ending in ["\n", "\r\n", "\r"] {
-      write_file("game", "\u{feff}{first_line}{ending}# hmm{ending}{ending}Abe-up wes-up")
+      write_file("game", "\u{feff}{plan_line}{ending}# hmm{ending}{ending}Abe-up wes-up")
       expect run_command(saving) == plain
     }
   })
@@ -32,7 +32,7 @@ test "a file that was edited by hand is read as play reads it" with scenarios {
 
 test "a finished game goes straight to the end, and its file is left alone" with scenarios {
   with_tool(() => {
-    text = "{first_line}\nabe-up wes-up abe-off # at last\n"
+    text = "{plan_line}\nabe-up wes-up abe-off # at last\n"
     write_file("game", text)
     played = run_command("play --plan pc//_^ --closing 9 -f game -o played.svg")
     expect run_command(saving, input: "undo\n") == CommandResult { stdout: "\n{played.stdout}" }
@@ -46,13 +46,13 @@ test "another first line exits with 2 and a bad move with 1, and nothing is touc
     for (text, exit_code) in [
       ("", 2),
       ("abe-up\n", 2),
-      ("\n{first_line}\n", 2),
-      ("{first_line}0\n", 2),
-      ("{first_line} abe-up\n", 2),
+      ("\n{plan_line}\n", 2),
+      ("{plan_line}0\n", 2),
+      ("{plan_line} abe-up\n", 2),
       ("# --plan 'pc/_^' --closing 9\nwes-up\n", 2),
-      ("{first_line}\nabe-up\nabe-off\n", 1),
-      ("{first_line}\nabe-up\nundo\n", 1),
-      ("{first_line}\nabe-up\nwes-up\nabe-off\nwes-off\n", 1),
+      ("{plan_line}\nabe-up\nabe-off\n", 1),
+      ("{plan_line}\nabe-up\nundo\n", 1),
+      ("{plan_line}\nabe-up\nwes-up\nabe-off\nwes-off\n", 1),
     ] {
       write_file("game", text)
       result = run_command(saving, input: "abe-up\n")
