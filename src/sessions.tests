@@ -286,3 +286,119 @@ test "the replay may not overwrite a save file that doesn't exist yet" with scen
     expect read_file("new.txt") is none
   })
 }
+
+test "a resumed game waits for Cyan, until Cyan is handed to a boss" with scenarios {
+  with_tool(() => {
+    first = run_command(
+      "versus --plan pc//_^ --cyan person --save game.txt",
+      input: "abe-down\nwes-up\nabe-off\n",
+    )
+    expect first.exit_code == 0
+    expect first.stdout == """
+
+      Floor  Up         Down       Desk  Ceiling  Waiting
+      3      -          -          free  free     -
+      2      -          -          -     -        -
+      1      -          -          -     -        Abe Wes
+      Turn 1 of 32. Pink 0, Cyan 0. Cyan leads.
+      Pink to move: abe-up abe-down (or hint, undo, quit)
+       1. Pink  abe-down  Abe steps on, going down.
+
+      Floor  Up         Down       Desk  Ceiling  Waiting
+      3      -          -          free  free     -
+      2      -          -          -     -        -
+      1      Abe        -          -     -        Wes
+      Turn 2 of 32. Pink 0, Cyan 0. Cyan leads.
+      Cyan to move: wes-up wes-down (or hint, undo, quit)
+       2. Cyan  wes-up    Wes steps on, going up.
+
+      Floor  Up         Down       Desk  Ceiling  Waiting
+      3      -          -          free  free     -
+      2      Abe Wes    -          -     -        -
+      1      -          -          -     -        -
+      Turn 3 of 32. Pink 0, Cyan 0. Cyan leads.
+      Pink to move: abe-off (or hint, undo, quit)
+       3. Pink  abe-off   Abe steps off on 2.
+
+      Floor  Up         Down       Desk  Ceiling  Waiting
+      3      Wes        -          free  free     -
+      2      -          -          -     -        Abe
+      1      -          -          -     -        -
+      Turn 4 of 32. Pink 0, Cyan 0. Cyan leads.
+      Cyan to move: wes-off (or hint, undo, quit)
+
+       1. Pink  abe-down  Abe steps on, going down.
+          OOPS! Pink had a win: abe-up wes-up abe-off
+       2. Cyan  wes-up    Wes steps on, going up.
+       3. Pink  abe-off   Abe steps off on 2.
+      Unfinished, with Cyan to move.
+
+      """
+
+    second = run_command("versus --plan pc//_^ --save game.txt", input: "undo\nquit\n")
+    expect second.exit_code == 0
+    expect second.stdout == """
+
+      Floor  Up         Down       Desk  Ceiling  Waiting
+      3      Wes        -          free  free     -
+      2      -          -          -     -        Abe
+      1      -          -          -     -        -
+      Turn 4 of 32. Pink 0, Cyan 0. Cyan leads.
+      Cyan to move: wes-off (or hint, undo, quit)
+
+      Floor  Up         Down       Desk  Ceiling  Waiting
+      3      -          -          free  free     -
+      2      Abe Wes    -          -     -        -
+      1      -          -          -     -        -
+      Turn 3 of 32. Pink 0, Cyan 0. Cyan leads.
+      Pink to move: abe-off (or hint, undo, quit)
+
+       1. Pink  abe-down  Abe steps on, going down.
+          OOPS! Pink had a win: abe-up wes-up abe-off
+       2. Cyan  wes-up    Wes steps on, going up.
+      Unfinished, with Pink to move.
+
+      """
+
+    third = run_command("versus --plan pc//_^ --cyan boss --save game.txt", input: "abe-off\n")
+    expect third.exit_code == 0
+    expect third.stdout == """
+
+      Floor  Up         Down       Desk  Ceiling  Waiting
+      3      -          -          free  free     -
+      2      Abe Wes    -          -     -        -
+      1      -          -          -     -        -
+      Turn 3 of 32. Pink 0, Cyan 0. Cyan leads.
+      Pink to move: abe-off (or hint, undo, quit)
+       3. Pink  abe-off   Abe steps off on 2.
+       4. Cyan  wes-off   Wes steps off at the desk on 3.
+
+       1. Pink  abe-down  Abe steps on, going down.
+          OOPS! Pink had a win: abe-up wes-up abe-off
+       2. Cyan  wes-up    Wes steps on, going up.
+       3. Pink  abe-off   Abe steps off on 2.
+       4. Cyan  wes-off   Wes steps off at the desk on 3.
+      Cyan wins 1-0.
+
+      """
+  })
+}
+
+test "a save that doesn't name its sides resumes against a clerk" with scenarios {
+  with_tool(() => {
+    write_file("game.txt", "# --plan 'pc//_^' --closing 32\nabe-down\nwes-up\nabe-off\n")
+    result = run_command("versus --plan pc//_^ --save game.txt")
+    expect result.exit_code == 0
+    expect result.stdout == """
+       4. Cyan  wes-off   Wes steps off at the desk on 3.
+
+       1. Pink  abe-down  Abe steps on, going down.
+          OOPS! Pink had a win: abe-up wes-up abe-off
+       2. Cyan  wes-up    Wes steps on, going up.
+       3. Pink  abe-off   Abe steps off on 2.
+       4. Cyan  wes-off   Wes steps off at the desk on 3.
+      Cyan wins 1-0.
+
+      """
+  })
+}
