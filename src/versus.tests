@@ -75,23 +75,41 @@ fn Expected.type_a_line(edit self, edit rng: random.Rng) -> Text {
   word
 }
 
+// Picks who plays the next run, and returns its options. They name each side that changes hands,
+// and may leave out one that doesn't.
+fn Expected.choose_sides(edit self, edit rng: random.Rng) -> Text {
+  before = @computers
+  if rng.chance(0.6) {
+    @computers = [none, none]
+    @computers[rng.below(2)] = Player.all.get(rng.below(4))
+  }
+
+  var options = ""
+  for i, team in ["pink", "cyan"] {
+    if @computers[i] != before[i] or rng.chance(0.3) {
+      options.add(" --{team} {@computers[i]?.name else "person"}")
+    }
+  }
+
+  options
+}
+
 test "hints, mistakes, undoing and resuming never change the game" (has_overtime: Bool, seed: u32)
     with scenarios {
-  var rng = random.new(seed), computers: List<Player?> = [none, none]
-  computers[rng.below(2)] = Player.all.get(rng.below(4))
+  var rng = random.new(seed)
   var expected = Expected {
     drawing: any_drawing(edit rng, 5, 3),
     closing: rng.between(2, 10),
     has_overtime,
-    computers,
+    computers: [none, :clerk],
     seed: rng.next(),
     positions: [1, 40, 5000][rng.below(3)],  // The small ones bring in hunches.
   }
 
-  [pink, cyan] = computers.map(computer => computer?.name else "person") else panic("two sides")
-  options = "{expected.building()} --pink {pink} --cyan {cyan} --seed {expected.seed} --save game"
+  options = "{expected.building()} --seed {expected.seed} --save game"
   with_tool(() => {
     for _ in 0..3 {
+      sides = expected.choose_sides(edit rng)
       expected.output = ""
       expected.go_on()
       var typed = ""
@@ -99,7 +117,7 @@ test "hints, mistakes, undoing and resuming never change the game" (has_overtime
         if expected.model().winner() is none { typed.add(expected.type_a_line(edit rng) + "\n") }
       }
 
-      result = run_command("versus {options}", input: typed)
+      result = run_command("versus {options}{sides}", input: typed)
       standing = expected.moves.map(notation.write_move)
       played = run_command("play {expected.building()} -o played.svg {standing.join(" ")}")
       expect result.exit_code == 0 and result.stdout == "{expected.output}\n{played.stdout}"
