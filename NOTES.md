@@ -13,7 +13,7 @@ None.
    building every move is judged, so none is missed.
 7. The same seed plays the same match, and the replay shows the game that was played.
 8. In `versus`, hints, mistyped lines, undoing and resuming never change the game: with the same
-   options and the same moves standing, the board and the computer's next move are the same.
+   options and sides, and the same moves standing, the board and the computer's next move are the same.
 9. The board shows every clerk once, where he really is, and a hint is never wrong.
 10. With `--save`, interrupting the program never loses a move that it has printed and that hasn't
     been undone.
@@ -69,8 +69,10 @@ None.
   isn't printed, and there's then no replay. A save file that can't be read, or isn't a regular file,
   exits with 3 too.
 - A save file's first line has to be this game's, exactly, so an empty file is refused. The rest is
-  read as `play` reads it, and its comments are lost when it's written. A finished game isn't written.
-- The save file doesn't record the players, the seed or `--positions`, so they may change on resuming.
+  read as `play` reads it, and its comments are lost when it's written. A game that's already over
+  when it's resumed isn't written, even if a side is named.
+- A second line of the form `# --pink X --cyan Y` exits with 2 if X or Y is unknown. With any other
+  second line, the saved sides are taken to be person and clerk, and the next write adds the line.
 - If two runs share a save file, it holds the whole game of whichever wrote last.
 - Before it begins, `versus` refuses to let the replay overwrite the save file, even one that doesn't
   exist yet, or a file that's redirected to standard input. It checks the save file again at the end.

@@ -42,7 +42,9 @@ Type one move a line, or one of these:
 - `quit` stops, as the end of input does. Like a finished game, it prints and saves what `play` would.
 
 `--save FILE` keeps the game as you go, and resumes it if the file exists. Name the same building and
-closing time again, and any `--overtime`, as the file's first line gives them.
+closing time again, and any `--overtime`, as the file's first line gives them. Its second line names
+the sides, as in `# --pink person --cyan person`. Each is played as it says, unless you name that side,
+which is then saved too. The seed and `--positions` aren't saved.
 
 `play --file` and `solve --file` read a save too, and take the plan, closing time and overtime from
 its first line. They exit with 2 if that line is damaged, or if an option that you give disagrees.
@@ -114,7 +116,8 @@ from it than `--positions` allows. The solver often answers for larger ones too,
 **`match` and `versus`**
 - A match uses no clock, and no randomness but its seed's. Neither playing it nor judging its moves
   loops forever.
-- A computer's move in `versus` depends only on the options and the moves that haven't been undone.
+- A computer's move in `versus` depends only on its skill, the options and the moves that haven't
+  been undone.
 - Each clerk is put in exactly one cell of the board, the one where he really is, and the moves that
   it offers are exactly the legal ones.
 - `undo` goes back to just before the latest move of a side that a person plays.
@@ -149,9 +152,9 @@ from it than `--positions` allows. The solver often answers for larger ones too,
   caption, what it shows is compared with the model and the review: each clerk's floor, place and way
   up in the tower and in the puddle, the desks, bulbs, clock, moves and signs, OOPS and its ring. No
   test uses a real browser, or checks the colors of captions, the shapes of letters or the scenery.
-- **`versus`** is given random sessions, with hints, mistakes, undoing and resuming, and has to print
-  what follows from just the moves that stand. The board and the hints are compared with the model. A
-  saved game is tried with kills, power cuts and a failing disk, and with real signals.
+- **`versus`** is given random sessions, with hints, mistakes, undoing, resuming and changes of side,
+  and has to print what follows from just the moves that stand. The board and the hints are compared
+  with the model. A saved game is tried with kills, power cuts and a failing disk, and with real signals.
 - **Saved games** on random plans are given to `play` and `solve`, which have to read each as its own
   game, and refuse any option that names another.
 - **The command** is run on a simulated machine, and by the scripts in test/, which also check that

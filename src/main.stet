@@ -15,7 +15,7 @@ import ./replay/replay
 import ./review { Review }
 import ./saved_game
 import ./solver { Capacity, Solver, default_capacity }
-import ./versus { Contestant, Sides }
+import ./versus { Contestant, Sides, usual_sides }
 
 // Clerks Over the Top: a board game about a lift that turns clerks upside down.
 data Options {
@@ -40,12 +40,12 @@ data Play {
 }
 
 data Versus {
-  seed: u64 = 0,               // the same seed answers the same moves in the same way
-  pink: Contestant = :person,  // a person, or a computer as in match
-  cyan: Contestant = :clerk,   // the same, for the player who moves second
-  out: cli.File?,              // where to save the replay (replay.svg if you don't say)
-  save: cli.File?,             // keep the game in this file, and resume it if the file exists
-} where pink is :person or cyan is :person, "--pink or --cyan has to be a person, or else use match"
+  seed: u64 = 0,      // the same seed answers the same moves in the same way
+  pink: Contestant?,  // a person, or a computer as in match (as saved, or else person)
+  cyan: Contestant?,  // the same, for the player who moves second (as saved, or else clerk)
+  out: cli.File?,     // where to save the replay (replay.svg if you don't say)
+  save: cli.File?,    // keep the game in this file, and resume it if the file exists
+}
 
 data Match {
   seed: u64,              // the same seed plays the same match
@@ -206,7 +206,7 @@ fn ask(history: History, sides: Sides, capacity: Capacity, edit input: io.Reader
   }
 }
 
-data SaveFile { path: Path, heading: Text }
+data SaveFile { path: Path, heading: Text, sides: Sides }
 
 // Neither file need exist yet, and either name may be a link to where the other will be.
 fn is_one_file(first: Path, second: Path) -> Bool {
@@ -215,33 +215,51 @@ fn is_one_file(first: Path, second: Path) -> Bool {
   io.is_within(one, other) and io.is_within(other, one)
 }
 
-fn refuse_to_overwrite_save(save: SaveFile?, out: Path) {
+fn refuse_to_overwrite_save(save: cli.File?, out: Path) {
   file = save else return
-  is_at_risk = is_one_file(file.path, out) catch e { fail Stop { exit_code: 3, message: "{e}" } }
+  is_at_risk = is_one_file(file.path(), out) catch e { fail Stop { exit_code: 3, message: "{e}" } }
   if is_at_risk {
     fail Stop { exit_code: 2, message: "the replay would overwrite the saved game" }
   }
 }
 
-fn resume(start: Game, file: SaveFile) -> History {
-  bytes = {
-    found = io.stat(file.path) else return History.new(start)
+// Returns none if there's no game to resume.
+fn read_save(save: cli.File?) -> List<u8>? {
+  path = (try save).path()
+  {
+    found = try io.stat(path)
 
     // A pipe or a device can't keep a game, and reading one may never end.
-    if found.kind is not :file { fail io.error(file.path, :not_file) }
-    io.read(file.path)
+    if found.kind is not :file { fail io.error(path, :not_file) }
+    io.read(path)
   } catch e {
     fail Stop { exit_code: 3, message: "{e}" }
   }
+}
 
-  saved_game.read(file.heading, start, decode(bytes)) catch e {
+fn resume(start: Game, heading: Str, saved: List<u8>?) -> (Sides, History) {
+  bytes = saved else return (usual_sides, History.new(start))
+  saved_game.read(heading, start, decode(bytes)) catch e {
     fail match e {
       saved_game.OtherGame(_) => Stop {
         exit_code: 2,
-        message: "--save: the file's first line isn't {file.heading}",
+        message: "--save: the file's first line isn't {heading}",
+      }
+      saved_game.UnknownContestant(unknown) => Stop {
+        exit_code: 2,
+        message: "--save: each side has to be person, boss, clerk or intern: {unknown.line}",
       }
       notation.BadMove(bad) => Stop { exit_code: 1, message: bad.message() }
     }
+  }
+}
+
+fn choose_sides(setup: Versus, earlier: Sides) -> Sides {
+  sides = Sides { pink: setup.pink else earlier.pink, cyan: setup.cyan else earlier.cyan }
+  if sides.pink is :person or sides.cyan is :person { return sides }
+  fail Stop {
+    exit_code: 2,
+    message: "--pink or --cyan has to be a person, or else use match (see --help)",
   }
 }
 
@@ -249,12 +267,12 @@ fn keep(history: History, save: SaveFile?) {
   claim if succeeds and save is some(file) {
     last io.save(path, bytes, is_durable) returned _
       and path == file.path
-      and bytes == saved_game.write(file.heading, history).bytes
+      and bytes == saved_game.write(file.heading, file.sides, history).bytes
       and is_durable
   }
 
   file = save else return
-  io.save(file.path, saved_game.write(file.heading, history)) catch e {
+  io.save(file.path, saved_game.write(file.heading, file.sides, history)) catch e {
     fail Stop { exit_code: 3, message: "{e}" }
   }
 }
@@ -277,14 +295,15 @@ fn make_move(edit history: History, move: Move, save: SaveFile?) {
 fn play_versus(start: Game, drawing: Str, setup: Versus, capacity: Capacity) {
   out = replay_path(setup.out)
   refuse_to_overwrite(none, out)
+  refuse_to_overwrite_save(setup.save, out)
 
   heading = saved_game.heading(drawing, start.building)
-  save = setup.save.map(file => SaveFile { path: file.path(), heading })
-  refuse_to_overwrite_save(save, out)
-  var history = if save is some(file) { resume(start, file) } else { History.new(start) }
+  (earlier_sides, resumed) = resume(start, heading, read_save(setup.save))
+  sides = choose_sides(setup, earlier_sides)
+  save = setup.save.map(file => SaveFile { path: file.path(), heading, sides })
+  var history = resumed
   if not history.now.is_over() { keep(history, save) }
 
-  sides = Sides { pink: setup.pink, cyan: setup.cyan }
   var input = io.stdin()
   while not history.now.is_over() {
     choice: Choice = match sides.of(history.now.mover()).computer {
@@ -306,7 +325,7 @@ fn play_versus(start: Game, drawing: Str, setup: Versus, capacity: Capacity) {
   show("\n")
 
   // Some clashes only show once the file exists, as on a disk that ignores letter case.
-  refuse_to_overwrite_save(save, out)
+  refuse_to_overwrite_save(setup.save, out)
   present(history, capacity, out)
 }
 

@@ -142,7 +142,8 @@ test "a saved game resumes only with the same choice" with scenarios {
       expect run_command("{command}{other}") is CommandResult { exit_code: 2, stdout: "", .. }
       expect read_file("game.txt") == text
       expect run_command("{command}{saved} --cyan person").exit_code == 0
-      expect read_file("game.txt") == text
+      expect read_file("game.txt")
+        == "{heading}{saved}\n# --pink person --cyan person\n{opening_moves}"
     }
   })
 }
@@ -242,6 +243,7 @@ test "undo goes back across closing time, and the game resumes in overtime" with
 
       """
     expect read_file("game.txt")
-      == "{heading} --overtime\n{opening_moves}wes-up\nbob-up\nxan-up\nbob-off\n"
+      == "{heading} --overtime\n# --pink boss --cyan person\n"
+        + "{opening_moves}wes-up\nbob-up\nxan-up\nbob-off\n"
   })
 }

@@ -1,8 +1,10 @@
-// The file that `versus --save` keeps. Its heading is a comment, so it's also a file of moves.
+// The file that `versus --save` keeps. Its heading names the game, and its second line says who
+// plays. Both are comments, so it's also a file of moves.
 import ./building { Building, Closing, Plan }
 import ./game { Game }
 import ./history { History }
 import ./notation
+import ./versus { Contestant, Sides, usual_sides }
 
 pub fn heading(drawing: Str, building: Building) -> Text {
   overtime = if building.has_overtime { " --overtime" } else { "" }
@@ -23,13 +25,27 @@ pub fn read_heading(line: Str) -> Plan? {
   if line == heading(drawing, plan.building) { plan } else { none }
 }
 
-pub fn write(heading: Str, history: History) -> Text {
-  "{heading}\n" + history.turns.map(turn => "{notation.write_move(turn.move)}\n").join("")
+pub fn write(heading: Str, sides: Sides, history: History) -> Text {
+  "{heading}\n# --pink {sides.pink.name} --cyan {sides.cyan.name}\n"
+    + history.turns.map(turn => "{notation.write_move(turn.move)}\n").join("")
 }
 
 pub data OtherGame {}
+pub data UnknownContestant { line: Text }
 
-pub fn read(heading: Str, start: Game, text: Str) -> History {
+// Older saves don't name their sides. A misspelled name is refused, since a guess could hand a
+// person's side to the computer.
+fn read_sides(text: Str) -> Sides {
+  with_plain_endings = text.replace("\r\n", "\n").replace("\r", "\n")
+  [_, line, ..] = with_plain_endings.lines() else return usual_sides
+  ["#", "--pink", pink, "--cyan", cyan] = line.words().list() else return usual_sides
+  Sides {
+    pink: Contestant.from_name(pink) else fail UnknownContestant { line },
+    cyan: Contestant.from_name(cyan) else fail UnknownContestant { line },
+  }
+}
+
+pub fn read(heading: Str, start: Game, text: Str) -> (Sides, History) {
   if first_line(text) != heading { fail OtherGame {} }
-  notation.play_written(start, text)
+  (read_sides(text), notation.play_written(start, text))
 }

@@ -14,7 +14,7 @@ test "the file is there from the start, and follows every move and undo" with sc
       ("wes-down\nhint\nabe-up\nquit\n", "abe-down\nwes-down\n"),
     ] {
       expect run_command(saving, input: typed).exit_code == 0
-      expect read_file("game") == "{plan_line}\n{moves}"
+      expect read_file("game") == "{plan_line}\n# --pink person --cyan person\n{moves}"
     }
   })
 }
@@ -68,6 +68,62 @@ test "a file that can't be written stops the game with 3, before any board" with
     for path in ["missing/game", "plain/game", "."] {
       result = run_command("versus -b annex --save {path}", input: "abe-up\n")
       expect result.exit_code == 3 and result.stdout == "" and read_file("replay.svg") is none
+    }
+  })
+}
+
+const resuming = "versus --plan pc//_^ --closing 9 --save game"
+
+test "a side that's named replaces the saved one, so long as a person is left" with scenarios {
+  with_tool(() => {
+    for pink in Contestant.all {
+      for cyan in Contestant.all {
+        for (options, sides) in [
+          ("", "--pink {pink.name} --cyan {cyan.name}"),
+          (" --pink boss", "--pink boss --cyan {cyan.name}"),
+          (" --cyan intern", "--pink {pink.name} --cyan intern"),
+          (" --cyan person", "--pink {pink.name} --cyan person"),
+          (" --pink person --cyan clerk", "--pink person --cyan clerk"),
+        ] {
+          text = "{plan_line}\n# --pink {pink.name} --cyan {cyan.name}\n"
+          write_file("game", text)
+          result = run_command(resuming + options)
+          if sides.contains("person") {
+            expect result.exit_code == 0
+            expect read_file("game") is some(kept) and kept.starts_with("{plan_line}\n# {sides}\n")
+          } else {
+            expect result.exit_code == 2 and result.stdout == "" and read_file("game") == text
+          }
+        }
+      }
+    }
+  })
+}
+
+test "the sides are read whatever the line endings" with scenarios {
+  with_tool(() => {
+    lines = [plan_line, "# --pink person --cyan person", "abe-up", ""]
+    for ending in ["\n", "\r\n", "\r"] {
+      write_file("game", "\u{feff}" + lines.join(ending))
+      expect run_command(resuming).exit_code == 0 and read_file("game") == lines.join("\n")
+    }
+  })
+}
+
+test "a misspelled side is refused, and any other second line is a comment" with scenarios {
+  with_tool(() => {
+    for line in ["# --pink person --cyan persn", "# --pink me --cyan person"] {
+      text = "{plan_line}\n{line}\nabe-up\n"
+      write_file("game", text)
+      result = run_command(resuming)
+      expect result.exit_code == 2 and result.stdout == "" and result.stderr.contains(line)
+      expect read_file("game") == text
+    }
+
+    for rest in ["", "\n", "\n# --pink is me\n", "\n\n# --pink boss --cyan person\n"] {
+      write_file("game", "{plan_line}{rest}")
+      expect run_command(resuming).exit_code == 0
+      expect read_file("game") == "{plan_line}\n# --pink person --cyan clerk\n"
     }
   })
 }

@@ -193,7 +193,7 @@ test "a saved game is resumed, refused in another building, and read by play" wi
     expect run_command("versus --save game.txt", input: "quit\n")
       is CommandResult { exit_code: 2, stdout: "", .. }
     expect read_file("game.txt")
-      == "# --plan 'c/ppc^/_/_^' --closing 20\nabe-down\nxan-up\nbob-down\n"
+      == "# --plan 'c/ppc^/_/_^' --closing 20\n# --pink boss --cyan person\nabe-down\nxan-up\nbob-down\n"
     played = run_command("play -b annex --file game.txt")
     expect played.exit_code == 0 and played.stdout == """
        1. Pink  abe-down  Abe steps on, going down.
@@ -275,7 +275,8 @@ test "undo goes back through a resumed game to its start" with scenarios {
       Unfinished, with Pink to move.
 
       """
-    expect read_file("hq.txt") == "# --plan 'pc/ppcc^/_/_^/_^' --closing 24\n"
+    expect read_file("hq.txt")
+      == "# --plan 'pc/ppcc^/_/_^/_^' --closing 24\n# --pink person --cyan person\n"
   })
 }
 

@@ -13,6 +13,8 @@ pub table Contestant | computer: Player? {
 
 pub data Sides { pink: Contestant, cyan: Contestant }
 
+pub const usual_sides = Sides { pink: :person, cyan: :clerk }
+
 pub fn Sides.of(self, team: Team) -> Contestant {
   if team is :pink { @pink } else { @cyan }
 }

@@ -128,7 +128,7 @@ test "hints, mistakes, undoing and resuming never change the game" (has_overtime
 
 fn saved_moves() -> List<Text> {
   text = read_file("game") else return []
-  text.lines()[1..].map(line => Text(line))
+  text.lines()[2..].map(line => Text(line))
 }
 
 // The moves that a run printed.

@@ -25,7 +25,7 @@ def send(game, line):
 
 def saved_moves(name):
     with open(name) as file:
-        return file.read().splitlines()[1:]
+        return file.read().splitlines()[2:]
 
 
 # The longest game in the largest building, with a hint and an undo at every turn. Abe and Wes only
