@@ -1,5 +1,6 @@
 // The command line. This is the only module that reads or writes anything.
 import cli
+import file_changes
 import file_details
 import io
 import system
@@ -16,6 +17,10 @@ import ./review { Review }
 import ./saved_game
 import ./solver { Capacity, Solver, default_capacity }
 import ./versus { Contestant, Sides, usual_sides }
+
+// Apart from a replay, a file is only ever written by a call that first checks what it holds.
+claim never uses files
+  except [files.read, io.save_or_print, file_changes.Snapshot.replace_if_unchanged]
 
 // Clerks Over the Top: a board game about a lift that turns clerks upside down.
 data Options {

@@ -1,5 +1,7 @@
 // These tests have several runs of `versus` share a save file, on a simulated machine.
+import random
 import server/scenarios { HostProcess, becomes_true, read_file, start_command }
+import ./model { Model }
 import ./playing { with_tool }
 
 const saving = "versus -b annex --positions 1 --cyan person --save game.txt"
@@ -29,5 +31,48 @@ test "a run that's out of date stops, and leaves the other's moves" with scenari
     expect first.wait_for_exit(1s) == 0
     expect_refusal(second, "bob-up")
     expect read_file("game.txt") == save_of(["abe-up", "wes-up", "abe-off"])
+  })
+}
+
+fn legal_after(moves: [Text]) -> List<Text> {
+  var model = Model.new("c/ppc^/_/_^", 20, false)
+  for word in moves {
+    (_, move) = model.written_moves().first_where(legal => legal.0 == word) else panic("it's legal")
+    _ = model.play(move)
+  }
+
+  model.written_moves().map(legal => legal.0)
+}
+
+test "however runs take turns, one may move or undo exactly if it has seen the saved game" (
+  seed: u32,
+) with scenarios {
+  var rng = random.new(seed)
+  with_tool(() => {
+    var saved = List<Text>()
+    var runs = [0, 1, 2].map(_ => (open_game(), List<Text>()))  // each with the moves it has seen
+    for _ in 0..12 {
+      i = rng.below(runs.size)
+      (run, seen) = runs[i]
+
+      // No game in the annex is over after six moves.
+      is_undo = seen.size == 6 or seen.size > 0 and rng.chance(0.3)
+      line: Text = if is_undo { "undo" } else { rng.choice(legal_after(seen)) else panic("a move") }
+      if rng.chance(0.1) {
+        run.signal(:kill)
+        runs[i] = (open_game(), saved)
+      } else if seen != saved {
+        expect_refusal(run, line)
+        runs[i] = (open_game(), saved)
+      } else {
+        boards = run.stdout().count(" to move: ")
+        run.type_text("{line}\n")
+        expect becomes_true(1s, () => run.stdout().count(" to move: ") == boards + 1)
+        if is_undo { saved.truncate(saved.size - 1) } else { saved.push(line) }
+        runs[i] = (run, saved)
+      }
+
+      expect read_file("game.txt") == save_of(saved)
+    }
   })
 }

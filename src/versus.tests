@@ -168,16 +168,36 @@ test "a move or an undo that can't be saved stops the game with 3, unprinted" wi
   })
 }
 
-test "two runs that share a save file leave one whole game in it" with scenarios {
+test "of two runs that move at once, one plays on and the other stops with 3" with scenarios {
   with_tool(() => {
     games = [0, 1].map(_ => start_command("{saving} --cyan person"))
     expect becomes_true(1s, () => games.all(game => game.stdout().contains("Pink to move")))
-    simulate(only: [], () => {
+    exit_codes = simulate(only: [], () => {
       games[0].type_text("abe-up\nwes-up\nquit\n")
       games[1].type_text("bob-down\nxan-down\nquit\n")
-      expect games.all(game => game.wait_for_exit(10s) == 0)
+      games.map(game => game.wait_for_exit(10s))
     })
 
-    expect saved_moves() == ["abe-up", "wes-up"] or saved_moves() == ["bob-down", "xan-down"]
+    if exit_codes == [0, 3] {
+      expect saved_moves() == ["abe-up", "wes-up"] and announced(games[1].stdout()).is_empty()
+    } else {
+      expect exit_codes == [3, 0]
+      expect saved_moves() == ["bob-down", "xan-down"] and announced(games[0].stdout()).is_empty()
+    }
+  })
+}
+
+test "a run that starts as another moves loses none of its moves" with scenarios {
+  with_tool(() => {
+    games = simulate(only: [], () => {
+      started = ["abe-up\nwes-up\n", "bob-down\n"].map(
+        typed => start_command("{saving} --cyan person", piped_input: typed.bytes)
+      )
+      expect started.all(game => game.wait_for_exit(10s) is 0 | 3)
+      started
+    })
+
+    expect games.any(game => game.exit_code() == 0)
+    expect games.all(game => announced(game.stdout()).all(move => saved_moves().has(move)))
   })
 }
