@@ -22,6 +22,7 @@ None.
 12. Without `--overtime`, the option changes no game, replay or save file, and older saves resume.
 13. A saved game is never played, solved or judged with another plan, closing time or overtime than
     its own.
+14. No run of `versus` saves its game over a move that it hasn't seen.
 
 ## Other rules
 - A player whose last clerk is riding has to step him off, even on the wrong floor.
@@ -73,6 +74,8 @@ None.
   when it's resumed isn't written, even if a side is named.
 - A second line of the form `# --pink X --cyan Y` exits with 2 if X or Y is unknown. With any other
   second line, the saved sides are taken to be person and clerk, and the next write adds the line.
-- If two runs share a save file, it holds the whole game of whichever wrote last.
+- Any change that another run or an editor makes to the save file puts a run out of date, even one to
+  the sides or a comment. Such a run can still give hints, and quit with a review of the moves that it
+  has seen. A save file that's deleted during play is made again.
 - Before it begins, `versus` refuses to let the replay overwrite the save file, even one that doesn't
   exist yet, or a file that's redirected to standard input. It checks the save file again at the end.

@@ -46,6 +46,9 @@ closing time again, and any `--overtime`, as the file's first line gives them. I
 the sides, as in `# --pink person --cyan person`. Each is played as it says, unless you name that side,
 which is then saved too. The seed and `--positions` aren't saved.
 
+If you open one save twice, a run that has fallen behind stops with 3 at its next move or undo, and
+leaves the file alone. Start it again to catch up.
+
 `play --file` and `solve --file` read a save too, and take the plan, closing time and overtime from
 its first line. They exit with 2 if that line is damaged, or if an option that you give disagrees.
 
@@ -123,6 +126,8 @@ from it than `--positions` allows. The solver often answers for larger ones too,
 - `undo` goes back to just before the latest move of a side that a person plays.
 - With `--save`, a move is printed only after the save file for that move has been written durably.
   That the file resumes as the same game is only tested.
+- A run saves its game only if the file is missing, or holds exactly what that run resumed or has
+  itself saved. Stet's library makes that comparison, and has runs take turns at it.
 
 ### Where the proofs stop
 - **The annex is small at its usual closing time, without overtime,** so no OOPS is missed there. A
@@ -154,7 +159,8 @@ from it than `--positions` allows. The solver often answers for larger ones too,
   test uses a real browser, or checks the colors of captions, the shapes of letters or the scenery.
 - **`versus`** is given random sessions, with hints, mistakes, undoing, resuming and changes of side,
   and has to print what follows from just the moves that stand. The board and the hints are compared
-  with the model. A saved game is tried with kills, power cuts and a failing disk, and with real signals.
+  with the model. A saved game is tried with kills, power cuts and a failing disk, and with
+  real signals. Several runs share one, taking turns at random, moving at once and starting at once.
 - **Saved games** on random plans are given to `play` and `solve`, which have to read each as its own
   game, and refuse any option that names another.
 - **The command** is run on a simulated machine, and by the scripts in test/, which also check that

@@ -1,6 +1,6 @@
 // The command line. This is the only module that reads or writes anything.
 import cli
-import file_changes
+import file_changes { Snapshot }
 import file_details
 import io
 import system
@@ -19,8 +19,16 @@ import ./solver { Capacity, Solver, default_capacity }
 import ./versus { Contestant, Sides, usual_sides }
 
 // Apart from a replay, a file is only ever written by a call that first checks what it holds.
-claim never uses files
-  except [files.read, io.save_or_print, file_changes.Snapshot.replace_if_unchanged]
+claim never uses files except [files.read, io.save_or_print, Snapshot.replace_if_unchanged]
+
+// What it holds has to be the game that this run resumed, or one that this run saved.
+claim before Snapshot.replace_if_unchanged(expected, _, _, _) { has_seen(expected.bytes) }
+
+spec fn has_seen(contents: List<u8>?) -> Bool {
+  contents is none
+    or (any resume(_, _, saved) returned _ { saved == contents })
+    or any Snapshot.replace_if_unchanged(_, _, written, _) returned _ { contents == written }
+}
 
 // Clerks Over the Top: a board game about a lift that turns clerks upside down.
 data Options {
@@ -211,7 +219,16 @@ fn ask(history: History, sides: Sides, capacity: Capacity, edit input: io.Reader
   }
 }
 
-data SaveFile { path: Path, heading: Text, sides: Sides }
+data SaveFile {
+  path: Path,
+  heading: Text,
+  sides: Sides,
+  last_seen: List<u8>?,  // what this run last read from it or wrote to it
+}
+
+spec fn is_same_save(one: SaveFile?, other: SaveFile?) -> Bool {
+  one?.path == other?.path and one?.heading == other?.heading and one?.sides == other?.sides
+}
 
 // Neither file need exist yet, and either name may be a link to where the other will be.
 fn is_one_file(first: Path, second: Path) -> Bool {
@@ -268,32 +285,43 @@ fn choose_sides(setup: Versus, earlier: Sides) -> Sides {
   }
 }
 
-fn keep(history: History, save: SaveFile?) {
-  claim if succeeds and save is some(file) {
-    last io.save(path, bytes, is_durable) returned _
+// Stops if anyone else has changed the file. One that was deleted has no moves to lose, so it's
+// made again.
+fn keep(history: History, edit save: SaveFile?) {
+  claim if succeeds and old save is some(file) {
+    last Snapshot.replace_if_unchanged(_, path, bytes, _) returned _
       and path == file.path
       and bytes == saved_game.write(file.heading, file.sides, history).bytes
-      and is_durable
   }
 
-  file = save else return
-  io.save(file.path, saved_game.write(file.heading, file.sides, history)) catch e {
-    fail Stop { exit_code: 3, message: "{e}" }
+  edit file = save else return
+  bytes = saved_game.write(file.heading, file.sides, history).into_bytes()
+  {
+    expected = if io.stat(file.path) is none { none } else { copy file.last_seen }
+    Snapshot { bytes: expected }.replace_if_unchanged(file.path, bytes)
+  } catch e {
+    if e.reason is not :changed { fail Stop { exit_code: 3, message: "{e}" } }
+    fail Stop {
+      exit_code: 3,
+      message: "--save: another run or program has changed the saved game, so resume it to go on",
+    }
   }
+
+  file.last_seen = bytes
 }
 
 // Saves the move before it prints it, so that an interruption can't lose one that was seen.
-fn make_move(edit history: History, move: Move, save: SaveFile?) {
+fn make_move(edit history: History, move: Move, edit save: SaveFile?) {
   require history.now.allows(move)
   claim before show(_) {
     last keep(kept, file) returned _
-      and file == save
+      and is_same_save(file, old save)
       and kept.turns == (old history).turns + [Turn { before: (old history).now, move }]
   }
 
   turn = Turn { before: history.now, move }
   history.play(move)
-  keep(history, save)
+  keep(history, edit save)
   show(commentary.transcript_line(turn))
 }
 
@@ -303,14 +331,18 @@ fn play_versus(start: Game, drawing: Str, setup: Versus, capacity: Capacity) {
   refuse_to_overwrite_save(setup.save, out)
 
   heading = saved_game.heading(drawing, start.building)
-  (earlier_sides, resumed) = resume(start, heading, read_save(setup.save))
+  saved = read_save(setup.save)
+  (earlier_sides, resumed) = resume(start, heading, saved)
   sides = choose_sides(setup, earlier_sides)
-  save = setup.save.map(file => SaveFile { path: file.path(), heading, sides })
+  var save =
+    setup.save.map(file => SaveFile { path: file.path(), heading, sides, last_seen: saved })
   var history = resumed
-  if not history.now.is_over() { keep(history, save) }
+  if not history.now.is_over() { keep(history, edit save) }
 
   var input = io.stdin()
   while not history.now.is_over() {
+    invariant if save is some(file) { has_seen(file.last_seen) }
+
     choice: Choice = match sides.of(history.now.mover()).computer {
       some(player) => :move(players.reply(player, history, setup.seed, capacity))
       none => ask(history, sides, capacity, edit input)
@@ -318,10 +350,10 @@ fn play_versus(start: Game, drawing: Str, setup: Versus, capacity: Capacity) {
 
     match choice {
       // allow(slow-guard): it checks once a turn that the move is legal.
-      :move(move) => make_move(edit history, move, save)
+      :move(move) => make_move(edit history, move, edit save)
       :undo(turns_kept) => {
         history.rewind(turns_kept)
-        keep(history, save)
+        keep(history, edit save)
       }
       :quit => break
     }

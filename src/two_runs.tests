@@ -1,6 +1,8 @@
 // These tests have several runs of `versus` share a save file, on a simulated machine.
 import random
-import server/scenarios { HostProcess, becomes_true, read_file, start_command }
+import server/scenarios {
+  HostProcess, becomes_true, read_file, remove_file, run_command, start_command,
+}
 import ./model { Model }
 import ./playing { with_tool }
 
@@ -74,5 +76,22 @@ test "however runs take turns, one may move or undo exactly if it has seen the s
 
       expect read_file("game.txt") == save_of(saved)
     }
+  })
+}
+
+test "a run doesn't save over sides that another has changed" with scenarios {
+  with_tool(() => {
+    run = open_game()
+    expect run_command(saving.replace("person", "boss")).exit_code == 0
+    expect_refusal(run, "abe-up")
+  })
+}
+
+test "a save that's deleted during play is made again" with scenarios {
+  with_tool(() => {
+    run = open_game()
+    remove_file("game.txt")
+    run.type_text("abe-up\nquit\n")
+    expect run.wait_for_exit(1s) == 0 and read_file("game.txt") == save_of(["abe-up"])
   })
 }

@@ -170,8 +170,12 @@ test "a move or an undo that can't be saved stops the game with 3, unprinted" wi
 
 test "of two runs that move at once, one plays on and the other stops with 3" with scenarios {
   with_tool(() => {
-    games = [0, 1].map(_ => start_command("{saving} --cyan person"))
-    expect becomes_true(1s, () => games.all(game => game.stdout().contains("Pink to move")))
+    games = [0, 1].map(_ => {
+      game = start_command("{saving} --cyan person")
+      expect becomes_true(1s, () => game.stdout().contains("Pink to move"))
+      game
+    })
+
     exit_codes = simulate(only: [], () => {
       games[0].type_text("abe-up\nwes-up\nquit\n")
       games[1].type_text("bob-down\nxan-down\nquit\n")
