@@ -63,7 +63,8 @@ status=0
   for _ in $(seq 300); do [ -e game ] || sleep 0.1; done
   ln -s game late.svg
   echo abe-up
-} | eval "$command" > /dev/null 2>&1 || status=$?
+} | eval "$command" > printed 2> /dev/null || status=$?
 [ $status = 2 ] && grep -qx abe-up game || fail "lost the game"
+grep -q '^Unfinished' printed || fail "lost the review"
 
 [ $failures = 0 ]
