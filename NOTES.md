@@ -44,6 +44,7 @@ None.
 - For `play` and `solve`, a plan agrees with a save's if each floor has the same desks and clerks, in
   any order. A save's first line is valid only as `versus` would write it, and is just a comment if
   anything comes before it.
+- `play` and `match` print no transcript if the replay can't be saved.
 - `--out /dev/stdout` prints the transcript after the picture, so the output isn't an SVG file.
 
 ### With `--overtime`
@@ -78,4 +79,6 @@ None.
   the sides or a comment. Such a run can still give hints, and quit with a review of the moves that it
   has seen. A save file that's deleted during play is made again.
 - Before it begins, `versus` refuses to let the replay overwrite the save file, even one that doesn't
-  exist yet, or a file that's redirected to standard input. It checks the save file again at the end.
+  exist yet, or a file that's redirected to standard input. It checks the save file again at the end,
+  where a clash still exits with 2, but after the review.
+- A pipe that `--out` names isn't opened until the game ends, so it needs no reader before then.

@@ -41,6 +41,9 @@ Type one move a line, or one of these:
 - `undo` takes back a person's latest move, and everything after it. You can repeat it.
 - `quit` stops, as the end of input does. Like a finished game, it prints and saves what `play` would.
 
+If the replay can't be saved, `versus` exits with 3 before play begins. If that only happens at the
+end, it prints the whole review first.
+
 `--save FILE` keeps the game as you go, and resumes it if the file exists. Name the same building and
 closing time again, and any `--overtime`, as the file's first line gives them. Its second line names
 the sides, as in `# --pink person --cyan person`. Each is played as it says, unless you name that side,
@@ -161,6 +164,8 @@ from it than `--positions` allows. The solver often answers for larger ones too,
   and has to print what follows from just the moves that stand. The board and the hints are compared
   with the model. A saved game is tried with kills, power cuts and a failing disk, and with
   real signals. Several runs share one, taking turns at random, moving at once and starting at once.
+- **A replay that `versus` can't save** is tried with missing folders, permissions and bad links, both
+  before play and during it. A script tries real pipes and streams.
 - **Saved games** on random plans are given to `play` and `solve`, which have to read each as its own
   game, and refuse any option that names another.
 - **The command** is run on a simulated machine, and by the scripts in test/, which also check that

@@ -4,6 +4,7 @@ import file_changes { Snapshot }
 import file_details
 import io
 import system
+import unix { FileInfo }
 import ./board
 import ./building { Closing, Office, Plan }
 import ./commentary
@@ -169,13 +170,35 @@ fn refuse_to_overwrite(moves: Path?, out: Path) {
   }
 }
 
-// Saves the replay before it prints, so that a closed pipe can't lose it.
-fn present(take history: History, capacity: Capacity, out: Path) {
-  review = Review.new(history, capacity)
+data Abandoned {}
+
+// Begins to save the replay and then abandons it, which leaves any earlier one as it was.
+fn check_replay_can_be_saved(out: Path) {
+  {
+    if io.stat(out)?.kind == :pipe { return check_pipe_can_be_written(out) }
+    io.save_or_print(out, _ => fail Abandoned {}) catch Abandoned(_) {}
+  } catch e {
+    fail Stop { exit_code: 3, message: "{e}" }
+  }
+}
+
+// Doesn't open the pipe, since that would wait for its reader, and closing it would end his input.
+fn check_pipe_can_be_written(pipe: Path) {
+  // One that has no name was handed to us already open, so its permissions needn't matter.
+  _ = io.real_path(pipe) catch io.Error { reason: :missing, .. } { return }
+  if FileInfo.check_access(pipe, :write) is :failed(reason) { fail io.error(pipe, reason) }
+}
+
+fn save_replay(review: Review, out: Path) {
   io.save_or_print(out, add => add(replay.svg(review))) catch e {
     fail Stop { exit_code: 3, message: "{e}" }
   }
+}
 
+// Saves the replay before it prints, so that a closed pipe can't lose it.
+fn present(take history: History, capacity: Capacity, out: Path) {
+  review = Review.new(history, capacity)
+  save_replay(review, out)
   print_text(commentary.reviewed_transcript(review))
 }
 
@@ -325,8 +348,24 @@ fn make_move(edit history: History, move: Move, edit save: SaveFile?) {
   show(commentary.transcript_line(turn))
 }
 
+// A game that was typed can't just be run again, so its review is printed even without a replay.
+fn present_versus(review: Review, save: cli.File?, out: Path) {
+  transcript = commentary.reviewed_transcript(review)
+  {
+    // Some clashes only show once the file exists, as on a disk that ignores letter case.
+    refuse_to_overwrite_save(save, out)
+    save_replay(review, out)
+  } catch stop {
+    show(transcript)
+    fail stop
+  }
+
+  print_text(transcript)
+}
+
 fn play_versus(start: Game, drawing: Str, setup: Versus, capacity: Capacity) {
   out = replay_path(setup.out)
+  check_replay_can_be_saved(out)
   refuse_to_overwrite(none, out)
   refuse_to_overwrite_save(setup.save, out)
 
@@ -360,10 +399,7 @@ fn play_versus(start: Game, drawing: Str, setup: Versus, capacity: Capacity) {
   }
 
   show("\n")
-
-  // Some clashes only show once the file exists, as on a disk that ignores letter case.
-  refuse_to_overwrite_save(setup.save, out)
-  present(history, capacity, out)
+  present_versus(Review.new(history, capacity), setup.save, out)
 }
 
 fn list_buildings() {

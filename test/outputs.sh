@@ -1,0 +1,37 @@
+#!/usr/bin/env bash
+# `versus` sends its replay wherever `play` can. This needs real pipes and redirections, so it runs
+# the built program, $PROGRAM, in an empty folder.
+set -euo pipefail
+
+"$PROGRAM" play --plan pc//_^ abe-up -o expected.svg > /dev/null
+mkfifo pipe
+ln -s pipe link
+
+versus() { echo abe-up | timeout 20 "$PROGRAM" versus --plan pc//_^ --cyan person "$@"; }
+read_pipe() { timeout 20 cat pipe > received; }
+
+failures=0
+fail() {
+  echo "$command: $1"
+  failures=$((failures + 1))
+}
+
+commands=(
+  'versus -o received'
+  'versus -o >(cat > received) && wait $!'
+  'read_pipe & versus -o pipe && wait $!'
+  'read_pipe & versus -o link && wait $!'
+  'versus -o pipe | { read -r _ && { read_pipe & cat; wait $!; }; }'  # no reader until the board
+  'versus -o /dev/stdout > received'
+  'versus -o /dev/stdout | cat > received'
+  'versus -o /dev/stderr 2> received'
+  'versus -o /dev/fd/3 3> received'
+)
+
+for command in "${commands[@]}"; do
+  rm -f received
+  eval "$command" > /dev/null || fail "didn't play"
+  sed -n '/^<svg /,/<\/svg>$/p' received | cmp -s - expected.svg || fail "didn't send the replay"
+done
+
+[ $failures = 0 ]
