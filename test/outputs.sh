@@ -34,4 +34,8 @@ for command in "${commands[@]}"; do
   sed -n '/^<svg /,/<\/svg>$/p' received | cmp -s - expected.svg || fail "didn't send the replay"
 done
 
+command='versus --save game.txt --out >(gzip > replay.svgz) && wait $!'
+eval "$command" > /dev/null && grep -qx abe-up game.txt || fail "didn't keep the game"
+gzip -d < replay.svgz | cmp -s - expected.svg || fail "didn't send the replay"
+
 [ $failures = 0 ]
