@@ -1,13 +1,13 @@
 #!/usr/bin/env bash
-# `versus` sends its replay wherever `play` can. This needs real pipes and redirections, so it runs
-# the built program, $PROGRAM, in an empty folder.
+# `versus` sends its replay wherever `play` can, with or without --save. This needs real pipes and
+# redirections, so it runs the built program, $PROGRAM, in an empty folder.
 set -euo pipefail
 
 "$PROGRAM" play --plan pc//_^ abe-up -o expected.svg > /dev/null
 mkfifo pipe
 ln -s pipe link
 
-versus() { echo abe-up | timeout 20 "$PROGRAM" versus --plan pc//_^ --cyan person "$@"; }
+versus() { echo abe-up | timeout 20 "$PROGRAM" versus --plan pc//_^ --cyan person $save "$@"; }
 read_pipe() { timeout 20 cat pipe > received; }
 
 failures=0
@@ -28,12 +28,18 @@ commands=(
   'versus -o /dev/fd/3 3> received'
 )
 
-for command in "${commands[@]}"; do
-  rm -f received
-  eval "$command" > /dev/null || fail "didn't play"
-  sed -n '/^<svg /,/<\/svg>$/p' received | cmp -s - expected.svg || fail "didn't send the replay"
+for output in "${commands[@]}"; do
+  for save in '--save new' '--save resumed' ''; do
+    rm -f received new
+    echo "# --plan 'pc//_^' --closing 32" > resumed
+    command="$output # $save"
+    eval "$command" > /dev/null || fail "didn't play"
+    sed -n '/^<svg /,/<\/svg>$/p' received | cmp -s - expected.svg || fail "didn't send the replay"
+    [ -z "$save" ] || grep -qx abe-up "${save#* }" || fail "didn't keep the game"
+  done
 done
 
+save=''
 command='versus --save game.txt --out >(gzip > replay.svgz) && wait $!'
 eval "$command" > /dev/null && grep -qx abe-up game.txt || fail "didn't keep the game"
 gzip -d < replay.svgz | cmp -s - expected.svg || fail "didn't send the replay"
