@@ -255,7 +255,11 @@ spec fn is_same_save(one: SaveFile?, other: SaveFile?) -> Bool {
 
 // Neither file need exist yet, and either name may be a link to where the other will be.
 fn is_one_file(first: Path, second: Path) -> Bool {
-  if io.is_same_file(first, second) { return true }
+  // Names are only compared if there's nothing else to go by, since a pipe may not have one.
+  if io.stat(first) is not none or io.stat(second) is not none {
+    return io.is_same_file(first, second)
+  }
+
   (one, other) = (file_details.resolve_link(first), file_details.resolve_link(second))
   io.is_within(one, other) and io.is_within(other, one)
 }
