@@ -369,9 +369,9 @@ fn present_versus(review: Review, save: cli.File?, out: Path) {
 
 fn play_versus(start: Game, drawing: Str, setup: Versus, capacity: Capacity) {
   out = replay_path(setup.out)
+  refuse_to_overwrite_save(setup.save, out)
   check_replay_can_be_saved(out)
   refuse_to_overwrite(none, out)
-  refuse_to_overwrite_save(setup.save, out)
 
   heading = saved_game.heading(drawing, start.building)
   saved = read_save(setup.save)

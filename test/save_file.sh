@@ -45,7 +45,8 @@ done
 
 cp original replay.svg
 ln replay.svg hard
-for options in '--save hard' '--save link -o /dev/stdout >> replay.svg' '< replay.svg'; do
+for options in '--save hard' '--save link -o /dev/stdout >> replay.svg' '< replay.svg' \
+  '--save link -o /dev/fd/3 3>> replay.svg'; do
   refused 2 "versus $options"
   cmp -s replay.svg original || fail "changed the game"
 done
