@@ -130,7 +130,8 @@ from it than `--positions` allows. The solver often answers for larger ones too,
 - With `--save`, a move is printed only after the save file for that move has been written durably.
   That the file resumes as the same game is only tested.
 - A run saves its game only if the file is missing, or holds exactly what that run resumed or has
-  itself saved. Stet's library makes that comparison, and has runs take turns at it.
+  itself saved. Stet's library makes that comparison, and has runs take turns at it, which is only
+  tested. An editor doesn't take turns, so a change that it makes at that very instant can be lost.
 
 ### Where the proofs stop
 - **The annex is small at its usual closing time, without overtime,** so no OOPS is missed there. A
@@ -162,8 +163,8 @@ from it than `--positions` allows. The solver often answers for larger ones too,
   test uses a real browser, or checks the colors of captions, the shapes of letters or the scenery.
 - **`versus`** is given random sessions, with hints, mistakes, undoing, resuming and changes of side,
   and has to print what follows from just the moves that stand. The board and the hints are compared
-  with the model. A saved game is tried with kills, power cuts and a failing disk, and with
-  real signals. Several runs share one, taking turns at random, moving at once and starting at once.
+  with the model. A saved game is tried with kills, power cuts and a failing disk, and with real
+  signals. Several runs share one, taking turns at random, moving at once and starting at once.
 - **A replay that `versus` can't save** is tried with missing folders, permissions and bad links, both
   before play and during it. A script tries real pipes and streams.
 - **Saved games** on random plans are given to `play` and `solve`, which have to read each as its own

@@ -35,6 +35,7 @@ pub fn play_match(start: Game, pink: Player, cyan: Player, seed: u64, capacity: 
       rightful_winner(history.now) == favorite and leads_to(start, history.now)
     }
 
+    // No boss has slipped so far.
     invariant every turn in history.turns { is_fit_for_a_boss(turn, pink, cyan, capacity) }
     decreases history.now.turns_left()
 
