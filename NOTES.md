@@ -72,7 +72,7 @@ None.
   exits with 3 too.
 - A save file's first line has to be this game's, exactly, so an empty file is refused. The rest is
   read as `play` reads it, and its comments are lost when it's written. A game that's already over
-  when it's resumed isn't written, even if a side is named.
+  when it's resumed is written only to change the sides that its second line names.
 - A second line of the form `# --pink X --cyan Y` exits with 2 if X or Y is unknown. With any other
   second line, the saved sides are taken to be person and clerk, and the next write adds the line.
 - Any change that another run or an editor makes to the save file puts a run out of date, even one to

@@ -286,8 +286,8 @@ fn read_save(save: cli.File?) -> List<u8>? {
   }
 }
 
-fn resume(start: Game, heading: Str, saved: List<u8>?) -> (Sides, History) {
-  bytes = saved else return (usual_sides, History.new(start))
+fn resume(start: Game, heading: Str, saved: List<u8>?) -> (Sides?, History) {
+  bytes = saved else return (none, History.new(start))
   saved_game.read(heading, start, decode(bytes)) catch e {
     fail match e {
       saved_game.OtherGame(_) => Stop {
@@ -375,12 +375,13 @@ fn play_versus(start: Game, drawing: Str, setup: Versus, capacity: Capacity) {
 
   heading = saved_game.heading(drawing, start.building)
   saved = read_save(setup.save)
-  (earlier_sides, resumed) = resume(start, heading, saved)
-  sides = choose_sides(setup, earlier_sides)
+  (saved_sides, resumed) = resume(start, heading, saved)
+  sides = choose_sides(setup, saved_sides else usual_sides)
   var save =
     setup.save.map(file => SaveFile { path: file.path(), heading, sides, last_seen: saved })
   var history = resumed
-  if not history.now.is_over() { keep(history, edit save) }
+  has_new_sides = saved_sides is some(earlier) and earlier != sides
+  if has_new_sides or not history.now.is_over() { keep(history, edit save) }
 
   var input = io.stdin()
   while not history.now.is_over() {

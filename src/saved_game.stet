@@ -4,7 +4,7 @@ import ./building { Building, Closing, Plan }
 import ./game { Game }
 import ./history { History }
 import ./notation
-import ./versus { Contestant, Sides, usual_sides }
+import ./versus { Contestant, Sides }
 
 pub fn heading(drawing: Str, building: Building) -> Text {
   overtime = if building.has_overtime { " --overtime" } else { "" }
@@ -35,17 +35,17 @@ pub data UnknownContestant { line: Text }
 
 // Older saves don't name their sides. A misspelled name is refused, since a guess could hand a
 // person's side to the computer.
-fn read_sides(text: Str) -> Sides {
+fn read_sides(text: Str) -> Sides? {
   with_plain_endings = text.replace("\r\n", "\n").replace("\r", "\n")
-  [_, line, ..] = with_plain_endings.lines() else return usual_sides
-  ["#", "--pink", pink, "--cyan", cyan] = line.words().list() else return usual_sides
+  [_, line, ..] = with_plain_endings.lines() else return none
+  ["#", "--pink", pink, "--cyan", cyan] = line.words().list() else return none
   Sides {
     pink: Contestant.from_name(pink) else fail UnknownContestant { line },
     cyan: Contestant.from_name(cyan) else fail UnknownContestant { line },
   }
 }
 
-pub fn read(heading: Str, start: Game, text: Str) -> (Sides, History) {
+pub fn read(heading: Str, start: Game, text: Str) -> (Sides?, History) {
   if first_line(text) != heading { fail OtherGame {} }
   (read_sides(text), notation.play_written(start, text))
 }

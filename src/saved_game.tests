@@ -127,3 +127,20 @@ test "a misspelled side is refused, and any other second line is a comment" with
     }
   })
 }
+
+test "a finished game is written again only if a side changes hands" with scenarios {
+  with_tool(() => {
+    text = "{plan_line}\n# --pink person --cyan clerk\nabe-up wes-up abe-off # at last\n"
+    write_file("game", text)
+    for options in ["", " --cyan clerk"] {
+      expect run_command(resuming + options).exit_code == 0 and read_file("game") == text
+    }
+
+    for options in [" --cyan person", " --pink boss"] {
+      expect run_command(resuming + options).exit_code == 0
+    }
+
+    expect read_file("game")
+      == "{plan_line}\n# --pink boss --cyan person\nabe-up\nwes-up\nabe-off\n"
+  })
+}
