@@ -168,6 +168,9 @@ test "a move or an undo that can't be saved stops the game with 3, unprinted" wi
   })
 }
 
+// The simulation may pause a run before each of its file operations, and those pauses add up.
+const time_for_pauses = 10m
+
 test "of two runs that move at once, one plays on and the other stops with 3" with scenarios {
   with_tool(() => {
     games = [0, 1].map(_ => {
@@ -179,7 +182,7 @@ test "of two runs that move at once, one plays on and the other stops with 3" wi
     exit_codes = simulate(only: [], () => {
       games[0].type_text("abe-up\nwes-up\nquit\n")
       games[1].type_text("bob-down\nxan-down\nquit\n")
-      games.map(game => game.wait_for_exit(10s))
+      games.map(game => game.wait_for_exit(time_for_pauses))
     })
 
     if exit_codes == [0, 3] {
@@ -197,7 +200,7 @@ test "a run that starts as another moves loses none of its moves" with scenarios
       started = ["abe-up\nwes-up\n", "bob-down\n"].map(
         typed => start_command("{saving} --cyan person", piped_input: typed.bytes)
       )
-      expect started.all(game => game.wait_for_exit(10s) is 0 | 3)
+      expect started.all(game => game.wait_for_exit(time_for_pauses) is 0 | 3)
       started
     })
 
