@@ -1,8 +1,10 @@
 // These tests have several runs of `versus` share a save file, on a simulated machine.
+import io
 import random
 import server/scenarios {
-  HostProcess, becomes_true, read_file, remove_file, run_command, start_command,
+  HostProcess, becomes_true, main_host, read_file, remove_file, run_command, start_command,
 }
+import sim
 import ./model { Model }
 import ./playing { with_tool }
 
@@ -93,5 +95,26 @@ test "a save that's deleted during play is made again" with scenarios {
     remove_file("game.txt")
     run.type_text("abe-up\nquit\n")
     expect run.wait_for_exit(1s) == 0 and read_file("game.txt") == save_of(["abe-up"])
+  })
+}
+
+test "another run's new replay isn't mistaken for the save that it has replaced" with scenarios {
+  with_tool(() => {
+    expect run_command(saving).exit_code == 0
+    (result, _) = sim.pause_at_file_operation(
+      each(1..=6),  // It compares the two files first of all.
+      1m,
+      () => run_command(saving),
+      _ => main_host().run_function(() => {
+        {
+          io.save("game.txt", save_of(["abe-up"]))
+          io.save("replay.svg", "theirs")
+        } catch e {
+          panic("{e}")
+        }
+      }),
+    )
+
+    expect result.exit_code == 0 and read_file("game.txt") == save_of(["abe-up"])
   })
 }
