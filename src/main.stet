@@ -254,13 +254,18 @@ spec fn is_same_save(one: SaveFile?, other: SaveFile?) -> Bool {
 }
 
 // Neither file need exist yet, and either name may be a link to where the other will be.
-fn is_one_file(first: Path, second: Path) -> Bool {
-  // Names are only compared if there's nothing else to go by, since a pipe may not have one.
-  if io.stat(first) is not none or io.stat(second) is not none {
-    return io.is_same_file(first, second)
+fn is_one_file(save: Path, out: Path) -> Bool {
+  if io.stat(save) is some(found) {
+    if found.kind is not :file { return io.is_same_file(save, out) }
+
+    // It's held open, or another run could replace it, and a new replay be given its identity.
+    file = io.open(save)
+    return io.stat(out) is some(target) and file.stat().is_same_file(target)
   }
 
-  (one, other) = (file_details.resolve_link(first), file_details.resolve_link(second))
+  // Names are only compared if there's nothing else to go by, since a pipe may not have one.
+  if io.stat(out) is not none { return false }
+  (one, other) = (file_details.resolve_link(save), file_details.resolve_link(out))
   io.is_within(one, other) and io.is_within(other, one)
 }
 
