@@ -38,14 +38,18 @@ None.
 - A computer player searches afresh at each move, as `solve` would, and goes by a hunch only if that
   fails, which takes about four seconds. So the same seed may play another match with another
   `--positions`.
+- If an option is given twice, the last one counts. So a second `--file` replaces the first.
 - An illegal move stops `play` before anything is saved. Otherwise an earlier replay is overwritten,
   but the file of moves never is, even if it's redirected to standard input. Moves that come through
   a pipe can't be traced to their file.
+- A replay replaces any other file that `--out` names, even a saved game that this run doesn't know
+  about, as in `match --seed 1 --out game.txt`.
 - For `play` and `solve`, a plan agrees with a save's if each floor has the same desks and clerks, in
   any order. A save's first line is valid only as `versus` would write it, and is just a comment if
   anything comes before it.
 - `play` and `match` print no transcript if the replay can't be saved.
 - `--out /dev/stdout` prints the transcript after the picture, so the output isn't an SVG file.
+- `--out /dev/stdin` hangs if the input is a pipe, since the replay is written into that pipe.
 
 ### With `--overtime`
 - A game that's level at closing time, even 0-0, plays on. The next clerk to sit down wins it for his
@@ -65,6 +69,8 @@ None.
   nobody leads a level game.
 - A typed line is one move or one command. Blank lines, surrounding spaces and letter case are
   ignored, but # doesn't begin a comment. Anything else gets `play`'s complaint, and no new board.
+- Lines from standard input are always typed lines, and never a save. So `versus < game.txt` complains
+  of the save's first two lines, and doesn't follow them.
 - A hint covers every legal move or none: if one is beyond the solver's reach, it's too hard to judge.
 - `undo` reaches the moves of a resumed game too. It can't reopen a game that's over.
 - The save file is written as play begins, and after each move and undo. A move that can't be saved
