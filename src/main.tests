@@ -1,9 +1,8 @@
 // These tests run the real main on a simulated machine.
 import server/scenarios { CommandResult, read_file, run_command, write_file }
+import ./command/simulated { with_tool }
 import ./players { play_match }
 import ./replay/spectator
-
-fn with_tool(scene: fn()) { scenarios.run(main, autostart: false, scene) }
 
 test "buildings lists each plan as it would be typed" with scenarios {
   with_tool(() => {

@@ -1,6 +1,6 @@
-// `--overtime` through the real main. Whole outputs are word for word as the owner wrote them.
+// What `--overtime` does to a game, in each command.
 import server/scenarios { CommandResult, read_file, run_command, write_file }
-import ./playing { with_tool }
+import ./simulated { with_tool }
 
 test "a level game plays on, which it can't without the option" with scenarios {
   with_tool(() => {

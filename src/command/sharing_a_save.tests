@@ -5,8 +5,8 @@ import server/scenarios {
   HostProcess, becomes_true, main_host, read_file, remove_file, run_command, start_command,
 }
 import sim
-import ./model { Model }
-import ./playing { with_tool }
+import ../model { Model }
+import ./simulated { with_tool }
 
 const saving = "versus -b annex --positions 1 --cyan person --save game.txt"
 

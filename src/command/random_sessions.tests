@@ -1,13 +1,15 @@
 // The rules that must hold however a game of `versus` goes, tried through the real main.
 import random
 import server/scenarios { becomes_true, read_file, run_command, set_disk_fault, start_command }
-import ./building { Closing, Plan }
-import ./commentary
-import ./game { Game, Move }
-import ./hints
-import ./model { Model, any_drawing }
-import ./notation
-import ./playing { with_tool }
+import ../building { Closing, Plan }
+import ../commentary
+import ../game { Game, Move }
+import ../hints
+import ../history { History, Turn }
+import ../model { Model, any_drawing }
+import ../notation
+import ../players { Player }
+import ./simulated { with_tool }
 
 // What a session should print. It remembers only the options and the moves that stand, and works
 // everything out afresh from those, so nothing else that was typed can have an effect.

@@ -1,8 +1,8 @@
 // These tests give saved games to `play` and `solve`, on a simulated machine.
 import random
 import server/scenarios { CommandResult, read_file, run_command, write_file }
-import ./model { Model, any_drawing }
-import ./playing { with_tool }
+import ../model { Model, any_drawing }
+import ./simulated { with_tool }
 
 const heading = "# --plan 'c/ppc^/_/_^' --closing 4"
 const level_game = "abe-up\nwes-up\nabe-off\nwes-off\n"

@@ -1,16 +1,14 @@
 // These tests play `versus` through the real main, on a simulated machine.
 import server/scenarios { becomes_true, read_file, run_command, start_command }
-import ./building { Plan }
-import ./commentary
-import ./game { Game }
-import ./history { History }
-import ./main
-import ./notation
-import ./players { Player }
+import ../building { Plan }
+import ../commentary
+import ../game { Game }
+import ../history { History }
+import ../notation
+import ../players { Player }
+import ./simulated { with_tool }
 
 const two_people = "versus --plan pc//_^ --cyan person"
-
-pub fn with_tool(scene: fn()) { scenarios.run(main.main, autostart: false, scene) }
 
 test "however it ends, it prints and saves what play would" with scenarios {
   with_tool(() => {

@@ -4,7 +4,7 @@ import io
 import server/scenarios {
   HostProcess, becomes_true, main_host, read_file, run_command, start_command, write_file,
 }
-import ./playing { with_tool }
+import ./simulated { with_tool }
 
 const command = "versus -b annex --cyan person -o replays/x.svg"
 

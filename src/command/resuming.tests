@@ -1,6 +1,7 @@
 // These tests run `versus --save` on a simulated machine.
 import server/scenarios { CommandResult, read_file, run_command, write_file }
-import ./playing { with_tool }
+import ../versus { Contestant }
+import ./simulated { with_tool }
 
 const saving = "versus --plan pc//_^ --closing 9 --cyan person --save game"
 const plan_line = "# --plan 'pc//_^' --closing 9"

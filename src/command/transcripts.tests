@@ -1,6 +1,6 @@
-// Whole sessions of `versus`, word for word as the owner wrote them.
+// Whole sessions of `versus`, each with everything that it prints.
 import server/scenarios { CommandResult, read_file, run_command, write_file }
-import ./playing { with_tool }
+import ./simulated { with_tool }
 
 test "two people play to the end, and OOPS waits until then" with scenarios {
   with_tool(() => {
