@@ -1,5 +1,5 @@
-// What `--overtime` does to a game, in each command.
-import server/scenarios { CommandResult, read_file, run_command, write_file }
+// What `--overtime` does to a game. Resuming one is in resuming.tests.
+import server/scenarios { CommandResult, run_command }
 import ./simulated { with_tool }
 
 test "a level game plays on, which it can't without the option" with scenarios {
@@ -127,123 +127,5 @@ test "every command takes the option, and a match that was level plays on" with 
       result = run_command("--overtime match -b annex --closing 2 --seed {seed} --pink intern")
       expect result.exit_code == 0 and result.stdout.ends_with(" wins 1-0 in overtime.\n")
     }
-  })
-}
-
-const heading = "# --plan 'c/ppc^/_/_^' --closing 6"
-const opening_moves = "abe-down\nxan-down\nbob-down\nxan-off\nbob-off\n"
-
-test "a saved game resumes only with the same choice" with scenarios {
-  with_tool(() => {
-    command = "versus -b annex --closing 6 --save game.txt"
-    for (saved, other) in [("", " --overtime"), (" --overtime", "")] {
-      text = "{heading}{saved}\n{opening_moves}"
-      write_file("game.txt", text)
-      expect run_command("{command}{other}") is CommandResult { exit_code: 2, stdout: "", .. }
-      expect read_file("game.txt") == text
-      expect run_command("{command}{saved} --cyan person").exit_code == 0
-      expect read_file("game.txt")
-        == "{heading}{saved}\n# --pink person --cyan person\n{opening_moves}"
-    }
-  })
-}
-
-test "undo goes back across closing time, and the game resumes in overtime" with scenarios {
-  with_tool(() => {
-    command = "versus -b annex --closing 6 --overtime --cyan person --save game.txt"
-    write_file("game.txt", "{heading} --overtime\n{opening_moves}")
-    first = run_command(command, input: "wes-up\nhint\nundo\nwes-up\nbob-up\n")
-    expect first.exit_code == 0
-    expect first.stdout == """
-
-      Floor  Up         Down       Desk  Ceiling  Waiting
-      4      Abe        -          free  free     -
-      3      -          -          free  -        -
-      2      -          -          -     free     -
-      1      -          -          -     -        Bob Wes Xan
-      Turn 6 of 6. Pink 0, Cyan 0. Nobody leads.
-      Cyan to move: wes-up wes-down xan-up xan-down (or hint, undo, quit)
-       6. Cyan  wes-up    Wes steps on, going up. Abe goes over the top.
-
-      Floor  Up         Down       Desk  Ceiling  Waiting
-      4      -          Abe^       free  free     -
-      3      -          -          free  -        -
-      2      Wes        -          -     free     -
-      1      -          -          -     -        Bob Xan
-      Turn 7, overtime. Pink 0, Cyan 0. Nobody leads.
-      Pink to move: abe-off bob-up bob-down (or hint, undo, quit)
-      abe-off   wins on turn 7
-      bob-up    loses on turn 8
-      bob-down  loses on turn 8
-
-      Floor  Up         Down       Desk  Ceiling  Waiting
-      4      Abe        -          free  free     -
-      3      -          -          free  -        -
-      2      -          -          -     free     -
-      1      -          -          -     -        Bob Wes Xan
-      Turn 6 of 6. Pink 0, Cyan 0. Nobody leads.
-      Cyan to move: wes-up wes-down xan-up xan-down (or hint, undo, quit)
-       6. Cyan  wes-up    Wes steps on, going up. Abe goes over the top.
-
-      Floor  Up         Down       Desk  Ceiling  Waiting
-      4      -          Abe^       free  free     -
-      3      -          -          free  -        -
-      2      Wes        -          -     free     -
-      1      -          -          -     -        Bob Xan
-      Turn 7, overtime. Pink 0, Cyan 0. Nobody leads.
-      Pink to move: abe-off bob-up bob-down (or hint, undo, quit)
-       7. Pink  bob-up    Bob steps on, going up.
-
-      Floor  Up         Down       Desk  Ceiling  Waiting
-      4      -          -          free  free     -
-      3      Wes        Abe^       free  -        -
-      2      Bob        -          -     free     -
-      1      -          -          -     -        Xan
-      Turn 8, overtime. Pink 0, Cyan 0. Nobody leads.
-      Cyan to move: wes-off xan-up xan-down (or hint, undo, quit)
-
-       1. Pink  abe-down  Abe steps on, going down.
-       2. Cyan  xan-down  Xan steps on, going down.
-       3. Pink  bob-down  Bob steps on, going down.
-       4. Cyan  xan-off   Xan steps off on 1.
-       5. Pink  bob-off   Bob steps off on 1.
-       6. Cyan  wes-up    Wes steps on, going up. Abe goes over the top.
-       7. Pink  bob-up    Bob steps on, going up.
-          OOPS! Pink had a win: abe-off
-      Unfinished, with Cyan to move.
-
-      """
-
-    second = run_command("{command} --pink boss", input: "xan-up\n")
-    expect second.exit_code == 0
-    expect second.stdout == """
-
-      Floor  Up         Down       Desk  Ceiling  Waiting
-      4      -          -          free  free     -
-      3      Wes        Abe^       free  -        -
-      2      Bob        -          -     free     -
-      1      -          -          -     -        Xan
-      Turn 8, overtime. Pink 0, Cyan 0. Nobody leads.
-      Cyan to move: wes-off xan-up xan-down (or hint, undo, quit)
-       8. Cyan  xan-up    Xan steps on, going up.
-       9. Pink  bob-off   Bob steps off at the desk on 3. Wes goes over the top.
-
-       1. Pink  abe-down  Abe steps on, going down.
-       2. Cyan  xan-down  Xan steps on, going down.
-       3. Pink  bob-down  Bob steps on, going down.
-       4. Cyan  xan-off   Xan steps off on 1.
-       5. Pink  bob-off   Bob steps off on 1.
-       6. Cyan  wes-up    Wes steps on, going up. Abe goes over the top.
-       7. Pink  bob-up    Bob steps on, going up.
-          OOPS! Pink had a win: abe-off
-       8. Cyan  xan-up    Xan steps on, going up.
-          OOPS! Cyan had a win: wes-off
-       9. Pink  bob-off   Bob steps off at the desk on 3. Wes goes over the top.
-      Pink wins 1-0 in overtime.
-
-      """
-    expect read_file("game.txt")
-      == "{heading} --overtime\n# --pink boss --cyan person\n"
-        + "{opening_moves}wes-up\nbob-up\nxan-up\nbob-off\n"
   })
 }

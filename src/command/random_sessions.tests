@@ -1,6 +1,6 @@
-// The rules that must hold however a game of `versus` goes, tried through the real main.
+// Random sessions of `versus`, whose output has to follow from just the moves that stand.
 import random
-import server/scenarios { becomes_true, read_file, run_command, set_disk_fault, start_command }
+import server/scenarios { read_file, run_command }
 import ../building { Closing, Plan }
 import ../commentary
 import ../game { Game, Move }
@@ -9,7 +9,7 @@ import ../history { History, Turn }
 import ../model { Model, any_drawing }
 import ../notation
 import ../players { Player }
-import ./simulated { with_tool }
+import ./simulated { saved_moves, with_tool }
 
 // What a session should print. It remembers only the options and the moves that stand, and works
 // everything out afresh from those, so nothing else that was typed can have an effect.
@@ -125,88 +125,5 @@ test "hints, mistakes, undoing and resuming never change the game" (has_overtime
       expect result.exit_code == 0 and result.stdout == "{expected.output}\n{played.stdout}"
       expect read_file("replay.svg") == read_file("played.svg") and saved_moves() == standing
     }
-  })
-}
-
-fn saved_moves() -> List<Text> {
-  text = read_file("game") else return []
-  text.lines()[2..].map(line => Text(line))
-}
-
-// The moves that a run printed.
-fn announced(output: Str) -> List<Text> {
-  output.lines().filter(line => line.get(2) == '.').map(line => Text(line[10..18].trim()))
-}
-
-const saving = "versus --plan ppcc//_^/_^ --closing 8 --positions 50 --save game"
-
-test "a kill, a power cut or a failing disk never loses a move that was printed" with scenarios {
-  with_tool(() => {
-    typed = "abe-up\nbob-down\n"
-    _ = run_command(saving.replace("game", "rehearsal"), input: typed)
-    whole = read_file("rehearsal") else panic("it was saved")
-
-    result = simulate(() => run_command(saving, input: typed))
-    expect announced(result.stdout).all(move => saved_moves().has(move))
-    expect read_file("game") is not some(text) or whole.starts_with(text) and text.ends_with("\n")
-
-    // Resuming, and typing the rest, leads to the same game.
-    rest = typed.lines().filter(move => not saved_moves().has(Text(move))).join("\n")
-    expect run_command(saving, input: rest).exit_code == 0 and read_file("game") == whole
-  })
-}
-
-test "a move or an undo that can't be saved stops the game with 3, unprinted" with scenarios {
-  with_tool(() => {
-    game = start_command("{saving} --cyan person")
-    game.type_text("abe-up\n")
-    expect becomes_true(1s, () => game.stdout().contains("Cyan to move"))
-    printed = game.stdout()
-
-    set_disk_fault(:full)
-    game.type_text(each("wes-up\n", "undo\n"))
-    expect game.wait_for_exit(1s) == 3 and game.stdout() == printed
-    expect saved_moves() == ["abe-up"]
-  })
-}
-
-// The simulation may pause a run before each of its file operations, and those pauses add up.
-const time_for_pauses = 10m
-
-test "of two runs that move at once, one plays on and the other stops with 3" with scenarios {
-  with_tool(() => {
-    games = [0, 1].map(_ => {
-      game = start_command("{saving} --cyan person")
-      expect becomes_true(1s, () => game.stdout().contains("Pink to move"))
-      game
-    })
-
-    exit_codes = simulate(only: [], () => {
-      games[0].type_text("abe-up\nwes-up\nquit\n")
-      games[1].type_text("bob-down\nxan-down\nquit\n")
-      games.map(game => game.wait_for_exit(time_for_pauses))
-    })
-
-    if exit_codes == [0, 3] {
-      expect saved_moves() == ["abe-up", "wes-up"] and announced(games[1].stdout()).is_empty()
-    } else {
-      expect exit_codes == [3, 0]
-      expect saved_moves() == ["bob-down", "xan-down"] and announced(games[0].stdout()).is_empty()
-    }
-  })
-}
-
-test "a run that starts as another moves loses none of its moves" with scenarios {
-  with_tool(() => {
-    games = simulate(only: [], () => {
-      started = ["abe-up\nwes-up\n", "bob-down\n"].map(
-        typed => start_command("{saving} --cyan person", piped_input: typed.bytes)
-      )
-      expect started.all(game => game.wait_for_exit(time_for_pauses) is 0 | 3)
-      started
-    })
-
-    expect games.any(game => game.exit_code() == 0)
-    expect games.all(game => announced(game.stdout()).all(move => saved_moves().has(move)))
   })
 }

@@ -1,4 +1,4 @@
-// These tests give saved games to `play` and `solve`, on a simulated machine.
+// Giving a saved game to `play` or `solve`.
 import random
 import server/scenarios { CommandResult, read_file, run_command, write_file }
 import ../model { Model, any_drawing }

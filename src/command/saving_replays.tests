@@ -2,7 +2,8 @@
 import file_details
 import io
 import server/scenarios {
-  HostProcess, becomes_true, main_host, read_file, run_command, start_command, write_file,
+  CommandResult, HostProcess, becomes_true, main_host, read_file, run_command, start_command,
+  write_file,
 }
 import ./simulated { with_tool }
 
@@ -90,5 +91,13 @@ test "whatever gets in the replay's way during play, the whole review is printed
     game.type_text("quit\n")
     expect game.wait_for_exit(1s) == 3 and game.stderr().contains("replays")
     expect game.stdout().ends_with("\n\n{review}")
+  })
+}
+
+test "the replay may not overwrite a save file that doesn't exist yet" with scenarios {
+  with_tool(() => {
+    expect run_command("versus -b annex --save new.txt --out ./new.txt", input: "abe-down\n")
+      is CommandResult { exit_code: 2, stdout: "", .. }
+    expect read_file("new.txt") is none
   })
 }

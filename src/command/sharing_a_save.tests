@@ -1,4 +1,4 @@
-// These tests have several runs of `versus` share a save file, on a simulated machine.
+// Several runs of `versus` that have the same save file open.
 import io
 import random
 import server/scenarios {
@@ -6,9 +6,9 @@ import server/scenarios {
 }
 import sim
 import ../model { Model }
-import ./simulated { with_tool }
+import ./simulated { announced, saved_moves, with_tool }
 
-const saving = "versus -b annex --positions 1 --cyan person --save game.txt"
+const saving = "versus -b annex --positions 1 --cyan person --save game"
 
 fn save_of(moves: [Text]) -> Text {
   "# --plan 'c/ppc^/_/_^' --closing 20\n# --pink person --cyan person\n"
@@ -22,10 +22,10 @@ fn open_game() -> HostProcess {
 }
 
 fn expect_refusal(run: HostProcess, line: Str) {
-  (printed, saved) = (run.stdout(), read_file("game.txt"))
+  (printed, saved) = (run.stdout(), read_file("game"))
   run.type_text("{line}\n")
   expect run.wait_for_exit(1s) == 3 and run.stderr().contains("has changed")
-  expect run.stdout() == printed and read_file("game.txt") == saved
+  expect run.stdout() == printed and read_file("game") == saved
 }
 
 test "a run that's out of date stops, and leaves the other's moves" with scenarios {
@@ -34,7 +34,7 @@ test "a run that's out of date stops, and leaves the other's moves" with scenari
     first.type_text("abe-up\nwes-up\nabe-off\nquit\n")
     expect first.wait_for_exit(1s) == 0
     expect_refusal(second, "bob-up")
-    expect read_file("game.txt") == save_of(["abe-up", "wes-up", "abe-off"])
+    expect read_file("game") == save_of(["abe-up", "wes-up", "abe-off"])
   })
 }
 
@@ -76,7 +76,7 @@ test "however runs take turns, one may move or undo exactly if it has seen the s
         runs[i] = (run, saved)
       }
 
-      expect read_file("game.txt") == save_of(saved)
+      expect read_file("game") == save_of(saved)
     }
   })
 }
@@ -92,9 +92,9 @@ test "a run doesn't save over sides that another has changed" with scenarios {
 test "a save that's deleted during play is made again" with scenarios {
   with_tool(() => {
     run = open_game()
-    remove_file("game.txt")
+    remove_file("game")
     run.type_text("abe-up\nquit\n")
-    expect run.wait_for_exit(1s) == 0 and read_file("game.txt") == save_of(["abe-up"])
+    expect run.wait_for_exit(1s) == 0 and read_file("game") == save_of(["abe-up"])
   })
 }
 
@@ -107,7 +107,7 @@ test "another run's new replay isn't mistaken for the save that it has replaced"
       () => run_command(saving),
       _ => main_host().run_function(() => {
         {
-          io.save("game.txt", save_of(["abe-up"]))
+          io.save("game", save_of(["abe-up"]))
           io.save("replay.svg", "theirs")
         } catch e {
           panic("{e}")
@@ -115,6 +115,49 @@ test "another run's new replay isn't mistaken for the save that it has replaced"
       }),
     )
 
-    expect result.exit_code == 0 and read_file("game.txt") == save_of(["abe-up"])
+    expect result.exit_code == 0 and read_file("game") == save_of(["abe-up"])
+  })
+}
+
+const racing = "versus --plan ppcc//_^/_^ --closing 8 --positions 50 --cyan person --save game"
+
+// The simulation may pause a run before each of its file operations, and those pauses add up.
+const time_for_pauses = 10m
+
+test "of two runs that move at once, one plays on and the other stops with 3" with scenarios {
+  with_tool(() => {
+    games = [0, 1].map(_ => {
+      game = start_command(racing)
+      expect becomes_true(1s, () => game.stdout().contains("Pink to move"))
+      game
+    })
+
+    exit_codes = simulate(only: [], () => {
+      games[0].type_text("abe-up\nwes-up\nquit\n")
+      games[1].type_text("bob-down\nxan-down\nquit\n")
+      games.map(game => game.wait_for_exit(time_for_pauses))
+    })
+
+    if exit_codes == [0, 3] {
+      expect saved_moves() == ["abe-up", "wes-up"] and announced(games[1].stdout()).is_empty()
+    } else {
+      expect exit_codes == [3, 0]
+      expect saved_moves() == ["bob-down", "xan-down"] and announced(games[0].stdout()).is_empty()
+    }
+  })
+}
+
+test "a run that starts as another moves loses none of its moves" with scenarios {
+  with_tool(() => {
+    games = simulate(only: [], () => {
+      started = ["abe-up\nwes-up\n", "bob-down\n"].map(
+        typed => start_command(racing, piped_input: typed.bytes)
+      )
+      expect started.all(game => game.wait_for_exit(time_for_pauses) is 0 | 3)
+      started
+    })
+
+    expect games.any(game => game.exit_code() == 0)
+    expect games.all(game => announced(game.stdout()).all(move => saved_moves().has(move)))
   })
 }

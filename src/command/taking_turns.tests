@@ -1,4 +1,4 @@
-// These tests play `versus` through the real main, on a simulated machine.
+// Playing `versus`: typed moves, hints, undo and the computer's replies.
 import server/scenarios { becomes_true, read_file, run_command, start_command }
 import ../building { Plan }
 import ../commentary
@@ -130,5 +130,122 @@ test "undo takes back the computer's reply too, but never its opening move" with
     [first, second, undone, redone] = boards(result.stdout) else panic("four boards")
     expect undone == first and redone == second and first.contains("Turn 2 of 14.")
     expect result.stdout.contains("{second}\n{first}Nothing to undo.\n 2. Cyan  wes-up ")
+  })
+}
+
+test "two people play to the end, and OOPS waits until then" with scenarios {
+  with_tool(() => {
+    result = run_command(
+      "versus --plan pc//_^ --cyan person",
+      input: "abe-off\nabe-down wes-up\n\n  ABE-Down \nwes-up\nabe-off\nwes-off\nhint\n",
+    )
+    expect result.exit_code == 0
+    expect result.stdout == """
+
+      Floor  Up         Down       Desk  Ceiling  Waiting
+      3      -          -          free  free     -
+      2      -          -          -     -        -
+      1      -          -          -     -        Abe Wes
+      Turn 1 of 32. Pink 0, Cyan 0. Cyan leads.
+      Pink to move: abe-up abe-down (or hint, undo, quit)
+       1. Pink  abe-down  Abe steps on, going down.
+
+      Floor  Up         Down       Desk  Ceiling  Waiting
+      3      -          -          free  free     -
+      2      -          -          -     -        -
+      1      Abe        -          -     -        Wes
+      Turn 2 of 32. Pink 0, Cyan 0. Cyan leads.
+      Cyan to move: wes-up wes-down (or hint, undo, quit)
+       2. Cyan  wes-up    Wes steps on, going up.
+
+      Floor  Up         Down       Desk  Ceiling  Waiting
+      3      -          -          free  free     -
+      2      Abe Wes    -          -     -        -
+      1      -          -          -     -        -
+      Turn 3 of 32. Pink 0, Cyan 0. Cyan leads.
+      Pink to move: abe-off (or hint, undo, quit)
+       3. Pink  abe-off   Abe steps off on 2.
+
+      Floor  Up         Down       Desk  Ceiling  Waiting
+      3      Wes        -          free  free     -
+      2      -          -          -     -        Abe
+      1      -          -          -     -        -
+      Turn 4 of 32. Pink 0, Cyan 0. Cyan leads.
+      Cyan to move: wes-off (or hint, undo, quit)
+       4. Cyan  wes-off   Wes steps off at the desk on 3.
+
+       1. Pink  abe-down  Abe steps on, going down.
+          OOPS! Pink had a win: abe-up wes-up abe-off
+       2. Cyan  wes-up    Wes steps on, going up.
+       3. Pink  abe-off   Abe steps off on 2.
+       4. Cyan  wes-off   Wes steps off at the desk on 3.
+      Cyan wins 1-0.
+
+      """
+    expect result.stderr.lines() == [
+      "clerks: move 1, abe-off: that clerk isn't in a cabin",
+      "clerks: move 1, abe-down wes-up: expected a clerk and a step, as in abe-up, abe-down or abe-off",
+    ]
+  })
+}
+
+test "a person asks for hints against a boss, and takes a move back" with scenarios {
+  with_tool(() => {
+    result = run_command(
+      "versus -b annex --cyan boss",
+      input: "undo\nhint\nabe-up\nhint\nundo\nabe-down\nquit\nbob-up\n",
+    )
+    expect result.exit_code == 0
+    expect result.stdout == """
+
+      Floor  Up         Down       Desk  Ceiling  Waiting
+      4      -          -          free  free     -
+      3      -          -          free  -        -
+      2      -          -          -     free     Abe Bob Xan
+      1      -          -          -     -        Wes
+      Turn 1 of 20. Pink 0, Cyan 0. Cyan leads.
+      Pink to move: abe-up abe-down bob-up bob-down (or hint, undo, quit)
+      Nothing to undo.
+      abe-up    loses on turn 8
+      abe-down  wins on turn 13
+      bob-up    loses on turn 8
+      bob-down  wins on turn 13
+       1. Pink  abe-up    Abe steps on, going up.
+       2. Cyan  wes-up    Wes steps on, going up.
+
+      Floor  Up         Down       Desk  Ceiling  Waiting
+      4      Abe        -          free  free     -
+      3      -          -          free  -        -
+      2      Wes        -          -     free     Bob Xan
+      1      -          -          -     -        -
+      Turn 3 of 20. Pink 0, Cyan 0. Cyan leads.
+      Pink to move: abe-off bob-up bob-down (or hint, undo, quit)
+      abe-off   loses on turn 8
+      bob-up    loses on turn 8
+      bob-down  loses on turn 8
+
+      Floor  Up         Down       Desk  Ceiling  Waiting
+      4      -          -          free  free     -
+      3      -          -          free  -        -
+      2      -          -          -     free     Abe Bob Xan
+      1      -          -          -     -        Wes
+      Turn 1 of 20. Pink 0, Cyan 0. Cyan leads.
+      Pink to move: abe-up abe-down bob-up bob-down (or hint, undo, quit)
+       1. Pink  abe-down  Abe steps on, going down.
+       2. Cyan  wes-down  Wes steps on, going down.
+
+      Floor  Up         Down       Desk  Ceiling  Waiting
+      4      -          -          free  free     -
+      3      -          -          free  -        -
+      2      -          -          -     free     Bob Xan
+      1      Abe Wes    -          -     -        -
+      Turn 3 of 20. Pink 0, Cyan 0. Cyan leads.
+      Pink to move: abe-off bob-up bob-down (or hint, undo, quit)
+
+       1. Pink  abe-down  Abe steps on, going down.
+       2. Cyan  wes-down  Wes steps on, going down.
+      Unfinished, with Pink to move.
+
+      """
   })
 }
