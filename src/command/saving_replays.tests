@@ -1,4 +1,4 @@
-// These tests give `versus` a replay that can't be saved, on a simulated machine.
+// Where a replay goes, what it may not overwrite, and what happens when it can't be saved.
 import file_details
 import io
 import server/scenarios {
@@ -6,6 +6,38 @@ import server/scenarios {
   write_file,
 }
 import ./simulated { with_tool }
+
+test "the replay goes to replay.svg, or where --out says, but never over the moves" with scenarios {
+  with_tool(() => {
+    write_file("moves", "abe-up")
+    expect run_command("play -b annex -f moves").exit_code == 0
+    expect run_command("play -b annex -f moves -o other.svg").exit_code == 0
+    expect read_file("replay.svg") is some(svg) and svg.starts_with("<svg ")
+    expect read_file("other.svg") == read_file("replay.svg")
+    expect run_command("play -b annex -f moves -o ./moves").exit_code == 2
+    expect read_file("moves") == "abe-up"
+    expect run_command("play -b annex -o missing/replay.svg").exit_code == 3
+  })
+}
+
+test "an illegal move leaves the earlier replay alone, and a legal game replaces it"
+    with scenarios {
+  with_tool(() => {
+    write_file("replay.svg", "earlier")
+    expect run_command("play -b annex abe-up wes-off").exit_code == 1
+    expect read_file("replay.svg") == "earlier"
+    expect run_command("play -b annex abe-up").exit_code == 0
+    expect read_file("replay.svg") is some(svg) and svg.starts_with("<svg ")
+  })
+}
+
+test "the replay may not overwrite a save file that doesn't exist yet" with scenarios {
+  with_tool(() => {
+    expect run_command("versus -b annex --save new.txt --out ./new.txt", input: "abe-down\n")
+      is CommandResult { exit_code: 2, stdout: "", .. }
+    expect read_file("new.txt") is none
+  })
+}
 
 const command = "versus -b annex --cyan person -o replays/x.svg"
 
@@ -91,13 +123,5 @@ test "whatever gets in the replay's way during play, the whole review is printed
     game.type_text("quit\n")
     expect game.wait_for_exit(1s) == 3 and game.stderr().contains("replays")
     expect game.stdout().ends_with("\n\n{review}")
-  })
-}
-
-test "the replay may not overwrite a save file that doesn't exist yet" with scenarios {
-  with_tool(() => {
-    expect run_command("versus -b annex --save new.txt --out ./new.txt", input: "abe-down\n")
-      is CommandResult { exit_code: 2, stdout: "", .. }
-    expect read_file("new.txt") is none
   })
 }

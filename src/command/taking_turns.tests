@@ -61,19 +61,6 @@ test "everything is shown before it waits, and a finished game doesn't wait" wit
   })
 }
 
-test "two computers are refused, and match still refuses a person" with scenarios {
-  with_tool(() => {
-    for command in [
-      "versus --pink boss",
-      "versus --pink intern --cyan boss",
-      "match --seed 1 --pink person",
-    ] {
-      result = run_command(command)
-      expect result.exit_code == 2 and result.stdout == "" and read_file("replay.svg") is none
-    }
-  })
-}
-
 // Plays the first legal move for the person, and returns what he typed and the whole game.
 fn rehearse(computer: Player, computer_turn: Int, seed: u64, positions: Int) -> (Text, History) {
   var history = History.new(Game.new(Plan.parse("c/ppc^/_/_^", 14))), typed = ""

@@ -1,0 +1,39 @@
+// `match`, in which the computer plays both sides.
+import server/scenarios { CommandResult, read_file, run_command }
+import ../building { Office, Plan }
+import ../commentary
+import ../game { Game }
+import ../players { play_match }
+import ../replay/replay
+import ../review { Review }
+import ./simulated { with_tool }
+
+test "a match's moves give the same transcript when they're played as written" with scenarios {
+  with_tool(() => {
+    result = run_command("match -b annex --seed 3 --cyan intern")
+    numbered = result.stdout.lines().filter(line => line.bytes[2] == '.')
+    moves = numbered.map(line => line[10..18].trim()).join(" ")
+    expect result.exit_code == 0 and run_command("play -b annex {moves}") == result
+  })
+}
+
+test "match prints and saves the game that its options ask for" with scenarios {
+  with_tool(() => {
+    start = Game.new(Plan.parse(Office.annex.drawing, 15))
+    for (seed, positions) in [(7, 100_000), (8, 300)] {
+      options = "--seed {seed} --positions {positions} --pink boss --cyan intern -o m.svg"
+      result = run_command("match -b annex --closing 15 {options}")
+      review = Review.new(play_match(start, :boss, :intern, u64(seed), positions), positions)
+      expect result == CommandResult { stdout: commentary.reviewed_transcript(review) }
+      expect read_file("m.svg") == replay.svg(review)
+    }
+  })
+}
+
+test "a boss who couldn't solve the opening still keeps a win that's within reach" with scenarios {
+  with_tool(() => {
+    result = run_command("match -b annex --seed 107 --positions 532 --pink boss --cyan intern")
+    expect result.exit_code == 0 and result.stdout.contains("too hard to judge")
+    expect not result.stdout.contains("OOPS! Pink")
+  })
+}
