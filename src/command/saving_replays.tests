@@ -41,33 +41,6 @@ test "the replay may not overwrite a save file that doesn't exist yet" with scen
 
 const command = "versus -b annex --cyan person -o replays/x.svg"
 
-test "a missing folder is refused before any board" with scenarios {
-  with_tool(() => {
-    result = run_command(command, input: "abe-up\nwes-up\nquit\n")
-    expect result.exit_code == 3 and result.stdout == "" and result.stderr.contains("replays")
-  })
-}
-
-fn start_and_blunder(options: Str) -> HostProcess {
-  write_file("replays/x.svg", "earlier")
-  game = start_command("{command}{options}")
-  game.type_text("abe-up\n")
-  expect becomes_true(1s, () => game.stdout().contains("Cyan to move"))
-  expect read_file("replays/x.svg") == "earlier"
-  game
-}
-
-test "the review is printed even if the folder has gone by the end" with scenarios {
-  with_tool(() => {
-    review = run_command("play -b annex abe-up").stdout
-    game = start_and_blunder("")
-    main_host().run_function(() => io.remove_tree("replays") catch e { panic("{e}") })
-    game.type_text("quit\n")
-    expect game.wait_for_exit(1s) == 3 and game.stderr().contains("replays")
-    expect review.contains("OOPS") and game.stdout().ends_with("\n\n{review}")
-  })
-}
-
 type Obstacle =
   | missing_folder
   | file_for_folder
@@ -108,11 +81,20 @@ test "whatever is in the replay's way at the start, nothing is shown or changed"
     put_in_the_way(each(Obstacle.all))
     files = main_host().edit_disk(disk => copy disk.files)
     for options in ["", " --save new", " --save old --pink boss"] {
-      result = run_command("{command}{options}", input: "abe-up\n")
+      result = run_command("{command}{options}", input: "abe-up\nwes-up\nquit\n")
       expect result.exit_code == 3 and result.stdout == "" and result.stderr.contains("replays")
       expect main_host().edit_disk(disk => disk.files == files)
     }
   })
+}
+
+fn start_and_blunder(options: Str) -> HostProcess {
+  write_file("replays/x.svg", "earlier")
+  game = start_command("{command}{options}")
+  game.type_text("abe-up\n")
+  expect becomes_true(1s, () => game.stdout().contains("Cyan to move"))
+  expect read_file("replays/x.svg") == "earlier"
+  game
 }
 
 test "whatever gets in the replay's way during play, the whole review is printed" with scenarios {
@@ -122,6 +104,6 @@ test "whatever gets in the replay's way during play, the whole review is printed
     put_in_the_way(each(Obstacle.all))
     game.type_text("quit\n")
     expect game.wait_for_exit(1s) == 3 and game.stderr().contains("replays")
-    expect game.stdout().ends_with("\n\n{review}")
+    expect review.contains("OOPS") and game.stdout().ends_with("\n\n{review}")
   })
 }
