@@ -37,3 +37,26 @@ test "a boss who couldn't solve the opening still keeps a win that's within reac
     expect not result.stdout.contains("OOPS! Pink")
   })
 }
+
+test "two bosses play the annex perfectly" with scenarios {
+  with_tool(() => {
+    result = run_command("match -b annex --closing 14 --seed 9 --pink boss --cyan boss")
+    expect result.exit_code == 0 and result.stdout == """
+       1. Pink  abe-down  Abe steps on, going down.
+       2. Cyan  wes-down  Wes steps on, going down.
+       3. Pink  bob-up    Bob steps on, going up.
+       4. Cyan  xan-up    Xan squeezes in, and Abe pops out on 2.
+       5. Pink  bob-off   Bob steps off at the desk on 4.
+       6. Cyan  xan-off   Xan steps off on 4. Wes goes over the top.
+       7. Pink  abe-down  Abe steps on, going down.
+       8. Cyan  wes-off   Wes steps off on 3, upside down.
+       9. Pink  abe-off   Abe steps off on 1.
+      10. Cyan  wes-up    Wes steps on, going up.
+      11. Pink  abe-up    Abe steps on, going up. Wes goes over the top.
+      12. Cyan  wes-off   Wes steps off on 4.
+      13. Pink  abe-off   Abe steps off at the desk on 3.
+      Pink wins 2-0.
+
+      """
+  })
+}

@@ -1,12 +1,17 @@
 // The options that choose a game, and the command lines that are refused.
-import server/scenarios { CommandResult, read_file, run_command }
+import server/scenarios { CommandResult, read_file, run_command, write_file }
 import ../replay/spectator
 import ./simulated { with_tool }
 
 test "buildings lists each plan as it would be typed" with scenarios {
   with_tool(() => {
-    expect run_command("buildings").stdout.lines()[0]
-      == "annex         --plan 'c/ppc^/_/_^' --closing 20"
+    result = run_command("buildings")
+    expect result.exit_code == 0 and result.stdout == """
+      annex         --plan 'c/ppc^/_/_^' --closing 20
+      headquarters  --plan 'pc/ppcc^/_/_^/_^' --closing 24
+      skyscraper    --plan 'pc/ppcc^/pc/_/_^/_^/_^' --closing 48
+
+      """
   })
 }
 
@@ -58,5 +63,20 @@ test "two computers are refused, and match still refuses a person" with scenario
       result = run_command(command)
       expect result.exit_code == 2 and result.stdout == "" and read_file("replay.svg") is none
     }
+  })
+}
+
+test "of an option that's given twice, the last counts" with scenarios {
+  with_tool(() => {
+    write_file("one.txt", "abe-up wes-up\n")
+    write_file("two.txt", "abe-down wes-up\n")
+    result = run_command("play --plan pc//_^ -f one.txt -f two.txt")
+    expect result.exit_code == 0 and result.stdout == """
+       1. Pink  abe-down  Abe steps on, going down.
+          OOPS! Pink had a win: abe-up wes-up abe-off
+       2. Cyan  wes-up    Wes steps on, going up.
+      Unfinished, with Pink to move.
+
+      """
   })
 }

@@ -60,6 +60,17 @@ test "a misspelled side is refused, and any other second line is a comment" with
   })
 }
 
+test "a misspelled side is refused even if an option names that side" with scenarios {
+  with_tool(() => {
+    write_file(
+      "game.txt",
+      "# --plan 'pc//_^' --closing 32\r\n# --pink person --cyan persn\r\nabe-up\r\n",
+    )
+    result = run_command("versus --plan pc//_^ --cyan person --save game.txt", input: "wes-up\n")
+    expect result.exit_code == 2 and result.stdout == "" and result.stderr.contains("persn")
+  })
+}
+
 test "a finished game is written again only if a side changes hands" with scenarios {
   with_tool(() => {
     text = "{plan_line}\n# --pink person --cyan clerk\nabe-up wes-up abe-off # at last\n"

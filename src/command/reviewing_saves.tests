@@ -172,3 +172,25 @@ test "any other first line leaves the choice to the options" with scenarios {
     }
   })
 }
+
+test "play goes on from a save whose plan is drawn another way, which versus refuses"
+    with scenarios {
+  with_tool(() => {
+    text = "\u{feff}# --plan 'c/^cpp/_/^_' --closing 4\r# --pink person --cyan person\r"
+      + "abe-up wes-up # so far so good\rABE-off\r"
+    write_file("game.txt", text)
+    played = run_command("play -b annex --file game.txt wes-off")
+    expect played.exit_code == 0 and played.stdout == """
+       1. Pink  abe-up    Abe steps on, going up.
+       2. Cyan  wes-up    Wes steps on, going up.
+       3. Pink  abe-off   Abe steps off at the desk on 4.
+       4. Cyan  wes-off   Wes steps off at the desk on 3.
+      Pink wins 1-1 at closing time, for getting there first.
+
+      """
+
+    resumed = run_command("versus -b annex --closing 4 --save game.txt", input: "wes-off\n")
+    expect resumed.exit_code == 2 and resumed.stdout == "" and resumed.stderr.contains(heading)
+    expect read_file("game.txt") == text
+  })
+}

@@ -236,3 +236,32 @@ test "a person asks for hints against a boss, and takes a move back" with scenar
       """
   })
 }
+
+test "a save's first line is just a mistyped line when it comes from standard input"
+    with scenarios {
+  with_tool(() => {
+    result = run_command(two_people, input: "# --plan 'pc/_^' --closing 1\nabe-up\n")
+    expect result.exit_code == 0 and result.stderr.contains("expected a clerk and a step")
+    expect result.stdout == """
+
+      Floor  Up         Down       Desk  Ceiling  Waiting
+      3      -          -          free  free     -
+      2      -          -          -     -        -
+      1      -          -          -     -        Abe Wes
+      Turn 1 of 32. Pink 0, Cyan 0. Cyan leads.
+      Pink to move: abe-up abe-down (or hint, undo, quit)
+       1. Pink  abe-up    Abe steps on, going up.
+
+      Floor  Up         Down       Desk  Ceiling  Waiting
+      3      -          -          free  free     -
+      2      Abe        -          -     -        -
+      1      -          -          -     -        Wes
+      Turn 2 of 32. Pink 0, Cyan 0. Cyan leads.
+      Cyan to move: wes-up wes-down (or hint, undo, quit)
+
+       1. Pink  abe-up    Abe steps on, going up.
+      Unfinished, with Cyan to move.
+
+      """
+  })
+}
