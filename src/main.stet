@@ -7,6 +7,7 @@ import system
 import unix { FileInfo }
 import ./board
 import ./building { Closing, Office, Plan }
+import ./command/stopping { Stop, reading_input }
 import ./commentary
 import ./game { Game, Move }
 import ./hints
@@ -88,10 +89,6 @@ Solve is cli.Cli { file as "-f --file FILE" }
 
 const closing_for_own_plan: Closing = 32
 
-// Why a run has to stop. Exit code 1 is for a bad move, 2 for any other bad input, 3 for output
-// that couldn't be written, and 4 for a position that's too large to solve.
-data Stop { exit_code: u8, message: Text }
-
 fn Options.office(self) -> Office { @building else Office.headquarters }
 fn Options.drawing(self) -> Text { @plan else @office().drawing }
 
@@ -99,7 +96,7 @@ fn opening(options: Options) -> Game {
   usual_closing = if options.plan is none { options.office().closing } else { closing_for_own_plan }
   closing = options.closing else usual_closing
   plan = Plan.parse(options.drawing(), closing, options.overtime) catch e {
-    fail Stop { exit_code: 2, message: "--plan: {e.message}" }
+    fail Stop(:bad_input, "--plan: {e.message}")
   }
 
   Game.new(plan)
@@ -121,10 +118,10 @@ fn opening_for(moves: Str, options: Options) -> Game {
   if not saved_game.is_meant_as_heading(line) { return opening(options) }
 
   plan = saved_game.read_heading(line)
-    else fail Stop { exit_code: 2, message: "the saved game's first line isn't valid: {line}" }
+    else fail Stop(:bad_input, "the saved game's first line isn't valid: {line}")
 
   if not options.agree_with(plan) {
-    fail Stop { exit_code: 2, message: "the options don't agree with the saved game: {line}" }
+    fail Stop(:bad_input, "the options don't agree with the saved game: {line}")
   }
 
   Game.new(plan)
@@ -135,16 +132,13 @@ fn decode(bytes: [u8]) -> Text { bytes.utf8_lossy().trim_prefix("\u{feff}") }
 fn read_game(options: Options, file: cli.FileOrDash?, moves: [Text]) -> History {
   var text = ""
   if file is some(source) {
-    bytes = io.reader_or_stdin(source.path()).read_all() catch e {
-      fail Stop { exit_code: 2, message: "{e}" }
-    }
-
+    bytes = reading_input(() => io.reader_or_stdin(source.path()).read_all())
     text = decode(bytes) + "\n"
   }
 
   text.add(moves.join("\n"))
   start = opening_for(text, options)
-  notation.play_written(start, text) catch e { fail Stop { exit_code: 1, message: e.message() } }
+  notation.play_written(start, text)
 }
 
 fn print_text(text: Str) {
@@ -161,12 +155,9 @@ fn replay_path(out: cli.File?) -> Path {
 // lost, so a terminal may be both the input and the output.
 fn refuse_to_overwrite(moves: Path?, out: Path) {
   source: Path = moves else "/dev/stdin"
-  is_at_risk = (io.stat(source)?.kind == :file and io.is_same_file(source, out)) catch e {
-    fail Stop { exit_code: 2, message: "{e}" }
-  }
-
+  is_at_risk = reading_input(() => io.stat(source)?.kind == :file and io.is_same_file(source, out))
   if is_at_risk {
-    fail Stop { exit_code: 2, message: "the replay would overwrite the file of moves" }
+    fail Stop(:bad_input, "the replay would overwrite the file of moves")
   }
 }
 
@@ -174,12 +165,8 @@ data Abandoned {}
 
 // Begins to save the replay and then abandons it, which leaves any earlier one as it was.
 fn check_replay_can_be_saved(out: Path) {
-  {
-    if io.stat(out)?.kind == :pipe { return check_pipe_can_be_written(out) }
-    io.save_or_print(out, _ => fail Abandoned {}) catch Abandoned(_) {}
-  } catch e {
-    fail Stop { exit_code: 3, message: "{e}" }
-  }
+  if io.stat(out)?.kind == :pipe { return check_pipe_can_be_written(out) }
+  io.save_or_print(out, _ => fail Abandoned {}) catch Abandoned(_) {}
 }
 
 // Doesn't open the pipe, since that would wait for its reader, and closing it would end his input.
@@ -189,11 +176,7 @@ fn check_pipe_can_be_written(pipe: Path) {
   if FileInfo.check_access(pipe, :write) is :failed(reason) { fail io.error(pipe, reason) }
 }
 
-fn save_replay(review: Review, out: Path) {
-  io.save_or_print(out, add => add(replay.svg(review))) catch e {
-    fail Stop { exit_code: 3, message: "{e}" }
-  }
-}
+fn save_replay(review: Review, out: Path) { io.save_or_print(out, add => add(replay.svg(review))) }
 
 // Saves the replay before it prints, so that a closed pipe can't lose it.
 fn present(take history: History, capacity: Capacity, out: Path) {
@@ -205,7 +188,7 @@ fn present(take history: History, capacity: Capacity, out: Path) {
 fn print_solution(game: Game, capacity: Capacity) {
   var solver = Solver.new(capacity)
   line = solver.best_line(game) catch _ {
-    fail Stop { exit_code: 4, message: "too large to solve with --positions {capacity}" }
+    fail Stop(:too_large, "too large to solve with --positions {capacity}")
   }
 
   Console.print("With perfect play from here:")
@@ -215,7 +198,7 @@ fn print_solution(game: Game, capacity: Capacity) {
 // Prints at once, even into a pipe, since a wait for a person or for the solver may follow.
 fn show(text: Str) {
   print_text(text)
-  if Stdout.flush() is :failed(_) { fail Stop { exit_code: 3, message: "output was lost" } }
+  if Stdout.flush() is :failed(_) { fail Stop(:lost_output, "output was lost") }
 }
 
 type Choice = move(Move) | undo(turns_kept: Size) | quit
@@ -224,7 +207,7 @@ type Choice = move(Move) | undo(turns_kept: Size) | quit
 fn ask(history: History, sides: Sides, capacity: Capacity, edit input: io.Reader) -> Choice {
   show("\n{board.draw(history.now)}")
   loop {
-    line = input.read_line() catch e { fail Stop { exit_code: 2, message: "{e}" } }
+    line = reading_input(() => input.read_line())
     typed = (line else return :quit).utf8_lossy()
     match typed.trim().lower_ascii() {
       "" => {}
@@ -271,39 +254,31 @@ fn is_one_file(save: Path, out: Path) -> Bool {
 
 fn refuse_to_overwrite_save(save: cli.File?, out: Path) {
   file = save else return
-  is_at_risk = is_one_file(file.path(), out) catch e { fail Stop { exit_code: 3, message: "{e}" } }
-  if is_at_risk {
-    fail Stop { exit_code: 2, message: "the replay would overwrite the saved game" }
+  if is_one_file(file.path(), out) {
+    fail Stop(:bad_input, "the replay would overwrite the saved game")
   }
 }
 
 // Returns none if there's no game to resume.
 fn read_save(save: cli.File?) -> List<u8>? {
   path = (try save).path()
-  {
-    found = try io.stat(path)
+  found = try io.stat(path)
 
-    // A pipe or a device can't keep a game, and reading one may never end.
-    if found.kind is not :file { fail io.error(path, :not_file) }
-    io.read(path)
-  } catch e {
-    fail Stop { exit_code: 3, message: "{e}" }
-  }
+  // A pipe or a device can't keep a game, and reading one may never end.
+  if found.kind is not :file { fail io.error(path, :not_file) }
+  io.read(path)
 }
 
 fn resume(start: Game, heading: Str, saved: List<u8>?) -> (Sides?, History) {
   bytes = saved else return (none, History.new(start))
   saved_game.read(heading, start, decode(bytes)) catch e {
     fail match e {
-      saved_game.OtherGame(_) => Stop {
-        exit_code: 2,
-        message: "--save: the file's first line isn't {heading}",
-      }
-      saved_game.UnknownContestant(unknown) => Stop {
-        exit_code: 2,
-        message: "--save: each side has to be person, boss, clerk or intern: {unknown.line}",
-      }
-      notation.BadMove(bad) => Stop { exit_code: 1, message: bad.message() }
+      saved_game.OtherGame(_) => Stop(:bad_input, "--save: the file's first line isn't {heading}")
+      saved_game.UnknownContestant(unknown) => Stop(
+        :bad_input,
+        "--save: each side has to be person, boss, clerk or intern: {unknown.line}",
+      )
+      notation.BadMove(bad) => Stop(:bad_move, bad.message())
     }
   }
 }
@@ -311,10 +286,7 @@ fn resume(start: Game, heading: Str, saved: List<u8>?) -> (Sides?, History) {
 fn choose_sides(setup: Versus, earlier: Sides) -> Sides {
   sides = Sides { pink: setup.pink else earlier.pink, cyan: setup.cyan else earlier.cyan }
   if sides.pink is :person or sides.cyan is :person { return sides }
-  fail Stop {
-    exit_code: 2,
-    message: "--pink or --cyan has to be a person, or else use match (see --help)",
-  }
+  fail Stop(:bad_input, "--pink or --cyan has to be a person, or else use match (see --help)")
 }
 
 // Stops if anyone else has changed the file. One that was deleted has no moves to lose, so it's
@@ -331,12 +303,11 @@ fn keep(history: History, edit save: SaveFile?) {
   {
     expected = if io.stat(file.path) is none { none } else { copy file.last_seen }
     Snapshot { bytes: expected }.replace_if_unchanged(file.path, bytes)
-  } catch e {
-    if e.reason is not :changed { fail Stop { exit_code: 3, message: "{e}" } }
-    fail Stop {
-      exit_code: 3,
-      message: "--save: another run or program has changed the saved game, so resume it to go on",
-    }
+  } catch io.Error { reason: :changed, .. } {
+    fail Stop(
+      :cannot_save,
+      "--save: another run or program has changed the saved game, so resume it to go on",
+    )
   }
 
   file.last_seen = bytes
@@ -364,9 +335,9 @@ fn present_versus(review: Review, save: cli.File?, out: Path) {
     // Some clashes only show once the file exists, as on a disk that ignores letter case.
     refuse_to_overwrite_save(save, out)
     save_replay(review, out)
-  } catch stop {
+  } catch e {
     show(transcript)
-    fail stop
+    fail e
   }
 
   print_text(transcript)
@@ -443,9 +414,15 @@ fn run(options: Options) {
 
 fn main() -> u8 {
   options = cli.read<Options>("clerks") catch e { return cli.report(e) }
-  run(options) catch stop {
+  run(options) catch e {
+    stop = match e {
+      Stop(stop) => stop
+      notation.BadMove(bad) => Stop(:bad_move, bad.message())
+      io.Error(error) => Stop(:cannot_save, "{error}")
+    }
+
     complain(stop.message)
-    return stop.exit_code
+    return stop.trouble.exit_code
   }
 
   0
