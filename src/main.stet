@@ -6,19 +6,20 @@ import io
 import system
 import unix { FileInfo }
 import ./board
-import ./building { Closing, Office, Plan }
+import ./building { Office }
+import ./command/options { Options, Versus, opening, replay_path }
 import ./command/stopping { Stop, reading_input }
 import ./commentary
 import ./game { Game, Move }
 import ./hints
 import ./history { History, Turn }
 import ./notation
-import ./players { Player }
+import ./players
 import ./replay/replay
 import ./review { Review }
 import ./saved_game
-import ./solver { Capacity, Solver, default_capacity }
-import ./versus { Contestant, Sides, usual_sides }
+import ./solver { Capacity, Solver }
+import ./versus { Sides, usual_sides }
 
 // Apart from a replay, a file is only ever written by a call that first checks what it holds.
 claim never uses files except [files.read, io.save_or_print, Snapshot.replace_if_unchanged]
@@ -30,86 +31,6 @@ spec fn has_seen(contents: List<u8>?) -> Bool {
   contents is none
     or (any resume(_, _, saved) returned _ { saved == contents })
     or any Snapshot.replace_if_unchanged(_, _, written, _) returned _ { contents == written }
-}
-
-// Clerks Over the Top: a board game about a lift that turns clerks upside down.
-data Options {
-  building: Office?,  // a built-in floor plan (headquarters if you don't choose)
-  plan: Text?,  // your own floor plan, from the ground up, such as pc/_/^
-  closing: Closing?,  // stop the game after this many turns
-  overtime: Bool,  // if it's level at closing time, play on until a clerk sits down
-  positions: Capacity = default_capacity,  // how many positions the solver may remember
-  command: Command,
-} where building is none or plan is none, "choose --building or --plan, not both"
-
-type Command =
-  | play(moves: List<Text>, Play)    // play written moves, such as abe-up wes-down abe-off
-  | versus(Versus)                   // play against the computer or another person
-  | seeded(Match)                    // have the computer play both sides
-  | solve(moves: List<Text>, Solve)  // say who wins after these moves, and how
-  | buildings                        // list the built-in floor plans
-
-data Play {
-  file: cli.FileOrDash?,  // read moves from a file, before any on the command line
-  out: cli.File?,         // where to save the replay (replay.svg if you don't say)
-}
-
-data Versus {
-  seed: u64 = 0,      // the same seed answers the same moves in the same way
-  pink: Contestant?,  // a person, or a computer as in match (as saved, or else person)
-  cyan: Contestant?,  // the same, for the player who moves second (as saved, or else clerk)
-  out: cli.File?,     // where to save the replay (replay.svg if you don't say)
-  save: cli.File?,    // keep the game in this file, and resume it if the file exists
-}
-
-data Match {
-  seed: u64,              // the same seed plays the same match
-  pink: Player = :clerk,  // a boss never slips, a clerk sometimes does, and an intern always does
-  cyan: Player = :clerk,  // the same, for the player who moves second
-  out: cli.File?,         // where to save the replay (replay.svg if you don't say)
-}
-
-data Solve {
-  file: cli.FileOrDash?,  // read moves from a file, before any on the command line
-}
-
-Options is cli.Cli {
-  building as "-b --building", plan as "--plan PLAN", command as "COMMAND"
-}
-
-Play is cli.Cli { file as "-f --file FILE", out as "-o --out FILE" }
-
-Versus is cli.Cli {
-  pink as "--pink", cyan as "--cyan", out as "-o --out FILE", save as "--save FILE"
-}
-
-Command is cli.Cli { seeded as "match" }
-Match is cli.Cli { pink as "--pink", cyan as "--cyan", out as "-o --out FILE" }
-Solve is cli.Cli { file as "-f --file FILE" }
-
-const closing_for_own_plan: Closing = 32
-
-fn Options.office(self) -> Office { @building else Office.headquarters }
-fn Options.drawing(self) -> Text { @plan else @office().drawing }
-
-fn opening(options: Options) -> Game {
-  usual_closing = if options.plan is none { options.office().closing } else { closing_for_own_plan }
-  closing = options.closing else usual_closing
-  plan = Plan.parse(options.drawing(), closing, options.overtime) catch e {
-    fail Stop(:bad_input, "--plan: {e.message}")
-  }
-
-  Game.new(plan)
-}
-
-// An option that's left out agrees with any game, and a building's usual closing time doesn't
-// count.
-fn Options.agree_with(self, saved: Plan) -> Bool {
-  (closing, has_overtime) = (saved.building.closing, saved.building.has_overtime)
-  if @closing is some(given) and given != closing { return false }
-  if @overtime and not has_overtime { return false }
-  if @building is none and @plan is none { return true }
-  (Plan.parse(@drawing(), closing, has_overtime) == saved) catch _ { false }
 }
 
 // A save's moves belong to the game that its first line names, and any others to the options' game.
@@ -146,10 +67,6 @@ fn print_text(text: Str) {
 }
 
 fn complain(message: Str) { Log.line("clerks: {system.unquoted_line(message)}") }
-
-fn replay_path(out: cli.File?) -> Path {
-  if out is some(file) { file.path() } else { "replay.svg" }
-}
 
 // Standard input counts too, since it may be redirected from a file. Only a regular file can be
 // lost, so a terminal may be both the input and the output.
@@ -283,12 +200,6 @@ fn resume(start: Game, heading: Str, saved: List<u8>?) -> (Sides?, History) {
   }
 }
 
-fn choose_sides(setup: Versus, earlier: Sides) -> Sides {
-  sides = Sides { pink: setup.pink else earlier.pink, cyan: setup.cyan else earlier.cyan }
-  if sides.pink is :person or sides.cyan is :person { return sides }
-  fail Stop(:bad_input, "--pink or --cyan has to be a person, or else use match (see --help)")
-}
-
 // Stops if anyone else has changed the file. One that was deleted has no moves to lose, so it's
 // made again.
 fn keep(history: History, edit save: SaveFile?) {
@@ -352,7 +263,7 @@ fn play_versus(start: Game, drawing: Str, setup: Versus, capacity: Capacity) {
   heading = saved_game.heading(drawing, start.building)
   saved = read_save(setup.save)
   (saved_sides, resumed) = resume(start, heading, saved)
-  sides = choose_sides(setup, saved_sides else usual_sides)
+  sides = setup.choose_sides(saved_sides else usual_sides)
   var save =
     setup.save.map(file => SaveFile { path: file.path(), heading, sides, last_seen: saved })
   var history = resumed
