@@ -37,6 +37,7 @@ pub fn Building.has_desk(self, floor: Floor, is_on_ceiling: Bool) -> Bool {
 
 // A building, and the floor on which each player's clerks start.
 pub type Plan {
+  pub readonly drawing: Text,  // as it was typed
   pub readonly building: Building,
   pub readonly pink_starts: List<Floor>,
   pub readonly cyan_starts: List<Floor>,
@@ -84,10 +85,18 @@ pub fn Plan.parse(drawing: Str, closing: Closing, has_overtime: Bool = false) ->
 
   top = Floor(floors.size - 1)
   Plan {
+    drawing,
     building: Building { top, floor_desks, ceiling_desks, team_size, closing, has_overtime },
     pink_starts,
     cyan_starts,
   }
+}
+
+// The same game can be drawn in several ways, since a floor's symbols may come in any order.
+pub fn Plan.is_same_game(self, other: Plan) -> Bool {
+  @building == other.building
+    and @pink_starts == other.pink_starts
+    and @cyan_starts == other.cyan_starts
 }
 
 fn add_desk(edit desks: u16, floor: Floor) {

@@ -8,6 +8,17 @@ test "a drawing lists the floors from the ground up" {
   expect floors.filter(floor => plan.building.has_desk(floor, true)) == [1, 3]
 }
 
+test "plans are the same game if only the order of a floor's symbols differs" {
+  plan = Plan.parse("c/ppc^/_/_^", 20)
+  expect plan.is_same_game(Plan.parse("c/^cpp/_/^_", 20))
+  for drawing in ["pc/pc^/_/_^", "/ppcc^/_/_^", "c/ppc/_^/_^", "c/ppc^/_/_^/"] {
+    expect not plan.is_same_game(Plan.parse(drawing, 20))
+  }
+
+  expect not plan.is_same_game(Plan.parse(plan.drawing, 21))
+  expect not plan.is_same_game(Plan.parse(plan.drawing, 20, has_overtime: true))
+}
+
 test "the smallest and the largest plans are accepted" {
   expect Plan.parse("pc/_^", 1).building.top == 1
   expect Plan.parse("ppppcccc/////_^/_^/_^/_^", 96).building.has_desk(8, true)

@@ -6,8 +6,8 @@ import io
 import system
 import unix { FileInfo }
 import ./board
-import ./building { Office }
-import ./command/options { Options, Versus, opening, replay_path }
+import ./building { Office, Plan }
+import ./command/options { Options, Versus, replay_path }
 import ./command/stopping { Stop, reading_input }
 import ./commentary
 import ./game { Game, Move }
@@ -29,14 +29,14 @@ claim before Snapshot.replace_if_unchanged(expected, _, _, _) { has_seen(expecte
 
 spec fn has_seen(contents: List<u8>?) -> Bool {
   contents is none
-    or (any resume(_, _, saved) returned _ { saved == contents })
+    or (any resume(_, saved) returned _ { saved == contents })
     or any Snapshot.replace_if_unchanged(_, _, written, _) returned _ { contents == written }
 }
 
 // A save's moves belong to the game that its first line names, and any others to the options' game.
 fn opening_for(moves: Str, options: Options) -> Game {
   line = saved_game.first_line(moves)
-  if not saved_game.is_meant_as_heading(line) { return opening(options) }
+  if not saved_game.is_meant_as_heading(line) { return Game.new(options.chosen_plan()) }
 
   plan = saved_game.read_heading(line)
     else fail Stop(:bad_input, "the saved game's first line isn't valid: {line}")
@@ -144,13 +144,13 @@ fn ask(history: History, sides: Sides, capacity: Capacity, edit input: io.Reader
 
 data SaveFile {
   path: Path,
-  heading: Text,
+  plan: Plan,
   sides: Sides,
   last_seen: List<u8>?,  // what this run last read from it or wrote to it
 }
 
 spec fn is_same_save(one: SaveFile?, other: SaveFile?) -> Bool {
-  one?.path == other?.path and one?.heading == other?.heading and one?.sides == other?.sides
+  one?.path == other?.path and one?.plan == other?.plan and one?.sides == other?.sides
 }
 
 // Neither file need exist yet, and either name may be a link to where the other will be.
@@ -186,11 +186,12 @@ fn read_save(save: cli.File?) -> List<u8>? {
   io.read(path)
 }
 
-fn resume(start: Game, heading: Str, saved: List<u8>?) -> (Sides?, History) {
-  bytes = saved else return (none, History.new(start))
-  saved_game.read(heading, start, decode(bytes)) catch e {
+fn resume(plan: Plan, saved: List<u8>?) -> (Sides?, History) {
+  bytes = saved else return (none, History.new(Game.new(plan)))
+  saved_game.read(plan, decode(bytes)) catch e {
     fail match e {
-      saved_game.OtherGame(_) => Stop(:bad_input, "--save: the file's first line isn't {heading}")
+      saved_game.OtherGame(_) =>
+        Stop(:bad_input, "--save: the file's first line isn't {saved_game.heading(plan)}")
       saved_game.UnknownContestant(unknown) => Stop(
         :bad_input,
         "--save: each side has to be person, boss, clerk or intern: {unknown.line}",
@@ -206,11 +207,11 @@ fn keep(history: History, edit save: SaveFile?) {
   claim if succeeds and old save is some(file) {
     last Snapshot.replace_if_unchanged(_, path, bytes, _) returned _
       and path == file.path
-      and bytes == saved_game.write(file.heading, file.sides, history).bytes
+      and bytes == saved_game.write(file.plan, file.sides, history).bytes
   }
 
   edit file = save else return
-  bytes = saved_game.write(file.heading, file.sides, history).into_bytes()
+  bytes = saved_game.write(file.plan, file.sides, history).into_bytes()
   {
     expected = if io.stat(file.path) is none { none } else { copy file.last_seen }
     Snapshot { bytes: expected }.replace_if_unchanged(file.path, bytes)
@@ -254,18 +255,16 @@ fn present_versus(review: Review, save: cli.File?, out: Path) {
   print_text(transcript)
 }
 
-fn play_versus(start: Game, drawing: Str, setup: Versus, capacity: Capacity) {
+fn play_versus(plan: Plan, setup: Versus, capacity: Capacity) {
   out = replay_path(setup.out)
   refuse_to_overwrite_save(setup.save, out)
   check_replay_can_be_saved(out)
   refuse_to_overwrite(none, out)
 
-  heading = saved_game.heading(drawing, start.building)
   saved = read_save(setup.save)
-  (saved_sides, resumed) = resume(start, heading, saved)
+  (saved_sides, resumed) = resume(plan, saved)
   sides = setup.choose_sides(saved_sides else usual_sides)
-  var save =
-    setup.save.map(file => SaveFile { path: file.path(), heading, sides, last_seen: saved })
+  var save = setup.save.map(file => SaveFile { path: file.path(), plan, sides, last_seen: saved })
   var history = resumed
   has_new_sides = saved_sides is some(earlier) and earlier != sides
   if has_new_sides or not history.now.is_over() { keep(history, edit save) }
@@ -308,16 +307,16 @@ fn run(options: Options) {
       if play.file is some(source) { refuse_to_overwrite(source.path(), out) }
       present(history, options.positions, out)
     }
-    :versus(setup) => play_versus(opening(options), options.drawing(), setup, options.positions)
+    :versus(setup) => play_versus(options.chosen_plan(), setup, options.positions)
     :seeded(setup) => {
-      start = opening(options)
+      start = Game.new(options.chosen_plan())
       history = players.play_match(start, setup.pink, setup.cyan, setup.seed, options.positions)
       present(history, options.positions, replay_path(setup.out))
     }
     :solve(moves, solve) =>
       print_solution(read_game(options, solve.file, moves).now, options.positions)
     :buildings => {
-      _ = opening(options)  // Every command refuses a bad --plan.
+      _ = options.chosen_plan()  // Every command refuses a bad --plan.
       list_buildings()
     }
   }

@@ -1,14 +1,14 @@
 // The file that `versus --save` keeps. Its heading names the game, and its second line says who
 // plays. Both are comments, so it's also a file of moves.
-import ./building { Building, Closing, Plan }
+import ./building { Closing, Plan }
 import ./game { Game }
 import ./history { History }
 import ./notation
 import ./versus { Contestant, Sides }
 
-pub fn heading(drawing: Str, building: Building) -> Text {
-  overtime = if building.has_overtime { " --overtime" } else { "" }
-  "# --plan '{drawing}' --closing {building.closing}{overtime}"
+pub fn heading(plan: Plan) -> Text {
+  overtime = if plan.building.has_overtime { " --overtime" } else { "" }
+  "# --plan '{plan.drawing}' --closing {plan.building.closing}{overtime}"
 }
 
 pub fn first_line(text: Str) -> Str { text.cut('\n').0.cut('\r').0 }
@@ -22,11 +22,11 @@ pub fn read_heading(line: Str) -> Plan? {
   drawing = quoted.trim_chars("'")
   closing = try Closing.of(try turns.to_int())
   plan = Plan.parse(drawing, closing, line.ends_with(" --overtime")) catch _ { return none }
-  if line == heading(drawing, plan.building) { plan } else { none }
+  if line == heading(plan) { plan } else { none }
 }
 
-pub fn write(heading: Str, sides: Sides, history: History) -> Text {
-  "{heading}\n# --pink {sides.pink.name} --cyan {sides.cyan.name}\n"
+pub fn write(plan: Plan, sides: Sides, history: History) -> Text {
+  "{heading(plan)}\n# --pink {sides.pink.name} --cyan {sides.cyan.name}\n"
     + history.turns.map(turn => "{notation.write_move(turn.move)}\n").join("")
 }
 
@@ -45,7 +45,7 @@ fn read_sides(text: Str) -> Sides? {
   }
 }
 
-pub fn read(heading: Str, start: Game, text: Str) -> (Sides?, History) {
-  if first_line(text) != heading { fail OtherGame {} }
-  (read_sides(text), notation.play_written(start, text))
+pub fn read(plan: Plan, text: Str) -> (Sides?, History) {
+  if first_line(text) != heading(plan) { fail OtherGame {} }
+  (read_sides(text), notation.play_written(Game.new(plan), text))
 }

@@ -1,7 +1,6 @@
 // The command line, and what its options choose. The comments on its fields are the text of --help.
 import cli
 import ../building { Closing, Office, Plan }
-import ../game { Game }
 import ../players { Player }
 import ../solver { Capacity, default_capacity }
 import ../versus { Contestant, Sides }
@@ -65,16 +64,13 @@ pub Solve is cli.Cli { file as "-f --file FILE" }
 const closing_for_own_plan: Closing = 32
 
 fn Options.office(self) -> Office { @building else Office.headquarters }
-pub fn Options.drawing(self) -> Text { @plan else @office().drawing }
+fn Options.drawing(self) -> Text { @plan else @office().drawing }
 
-pub fn opening(options: Options) -> Game {
-  usual_closing = if options.plan is none { options.office().closing } else { closing_for_own_plan }
-  closing = options.closing else usual_closing
-  plan = Plan.parse(options.drawing(), closing, options.overtime) catch e {
+pub fn Options.chosen_plan(self) -> Plan {
+  usual_closing = if @plan is none { @office().closing } else { closing_for_own_plan }
+  Plan.parse(@drawing(), @closing else usual_closing, @overtime) catch e {
     fail Stop(:bad_input, "--plan: {e.message}")
   }
-
-  Game.new(plan)
 }
 
 // An option that's left out agrees with any game, and a building's usual closing time doesn't
@@ -84,7 +80,7 @@ pub fn Options.agree_with(self, saved: Plan) -> Bool {
   if @closing is some(given) and given != closing { return false }
   if @overtime and not has_overtime { return false }
   if @building is none and @plan is none { return true }
-  (Plan.parse(@drawing(), closing, has_overtime) == saved) catch _ { false }
+  Plan.parse(@drawing(), closing, has_overtime).is_same_game(saved) catch _ { false }
 }
 
 pub fn replay_path(out: cli.File?) -> Path {
