@@ -48,10 +48,27 @@ pub fn read_next_move(history: History, word: Str) -> Move {
   move
 }
 
-// Plays moves that are separated by white space. A # begins a comment, which ends at LF or CR.
+// The lines of a text, each of which may end with LF, CR LF or a CR alone.
+pub type Lines { rest: Str }
+
+pub fn lines(text: Str) -> Lines { Lines { rest: text } }
+
+const line_endings = ascii_set("\r\n")
+
+pub Lines is Iterator {
+  fn next(edit self) -> Str? {
+    if @rest.is_empty() { return none }
+    text = @rest
+    end = text.find_in(line_endings) else text.size
+    @rest = text[end..].trim_prefix("\r").trim_prefix("\n")
+    text[..end]
+  }
+}
+
+// Plays moves that are separated by white space. A # begins a comment, which ends with its line.
 pub fn play_written(start: Game, text: Str) -> History {
   var history = History.new(start)
-  for line in text.replace("\r", "\n").lines() {
+  for line in lines(text) {
     for word in line.cut('#').0.words() { history.play(read_next_move(history, word)) }
   }
 

@@ -12,10 +12,15 @@ test "case, comments and blank lines are ignored" {
   expect play_written(annex(), "").now == annex()
 }
 
+test "a line ends with LF, CR LF or CR, and the last needn't end" {
+  expect lines("a\nb\r\nc\rd\n\re\r\r\nf").list() == ["a", "b", "c", "d", "", "e", "", "f"]
+  expect lines("a\r\n").list() == ["a"] and lines("").count() == 0
+}
+
 test "a comment ends with its line, however lines end" {
   ending = each("\n", "\r\n", "\r")
-  lines: List<Text> = ["# an opening", "abe-up # bob-up", "", "wes-down", "abe-off#", ""]
-  expect write_moves(play_written(annex(), lines.join(ending))) == "abe-up wes-down abe-off"
+  written: List<Text> = ["# an opening", "abe-up # bob-up", "", "wes-down", "abe-off#", ""]
+  expect write_moves(play_written(annex(), written.join(ending))) == "abe-up wes-down abe-off"
 }
 
 test "a word that isn't a move is refused" {

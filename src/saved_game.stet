@@ -11,7 +11,7 @@ pub fn heading(plan: Plan) -> Text {
   "# --plan '{plan.drawing}' --closing {plan.building.closing}{overtime}"
 }
 
-pub fn first_line(text: Str) -> Str { text.cut('\n').0.cut('\r').0 }
+pub fn first_line(text: Str) -> Str { notation.lines(text).first() else "" }
 
 // Such a line is never taken for an ordinary comment, even if the rest of it is damaged.
 pub fn is_meant_as_heading(line: Str) -> Bool { line.starts_with("# --plan") }
@@ -36,8 +36,7 @@ pub data UnknownContestant { line: Text }
 // Older saves don't name their sides. A misspelled name is refused, since a guess could hand a
 // person's side to the computer.
 fn read_sides(text: Str) -> Sides? {
-  with_plain_endings = text.replace("\r\n", "\n").replace("\r", "\n")
-  [_, line, ..] = with_plain_endings.lines() else return none
+  line = try notation.lines(text).get(1)
   ["#", "--pink", pink, "--cyan", cyan] = line.words().list() else return none
   Sides {
     pink: Contestant.from_name(pink) else fail UnknownContestant { line },
