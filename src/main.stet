@@ -9,6 +9,7 @@ import ./board
 import ./building { Office, Plan }
 import ./command/options { Options, Versus, replay_path }
 import ./command/stopping { Stop, reading_input }
+import ./command/written_games { read_to_resume, read_to_review }
 import ./commentary
 import ./game { Game, Move }
 import ./hints
@@ -31,35 +32,6 @@ spec fn has_seen(contents: List<u8>?) -> Bool {
   contents is none
     or (any resume(_, saved) returned _ { saved == contents })
     or any Snapshot.replace_if_unchanged(_, _, written, _) returned _ { contents == written }
-}
-
-// A save's moves belong to the game that its first line names, and any others to the options' game.
-fn opening_for(moves: Str, options: Options) -> Game {
-  line = saved_game.first_line(moves)
-  if not saved_game.is_meant_as_heading(line) { return Game.new(options.chosen_plan()) }
-
-  plan = saved_game.read_heading(line)
-    else fail Stop(:bad_input, "the saved game's first line isn't valid: {line}")
-
-  if not options.agree_with(plan) {
-    fail Stop(:bad_input, "the options don't agree with the saved game: {line}")
-  }
-
-  Game.new(plan)
-}
-
-fn decode(bytes: [u8]) -> Text { bytes.utf8_lossy().trim_prefix("\u{feff}") }
-
-fn read_game(options: Options, file: cli.FileOrDash?, moves: [Text]) -> History {
-  var text = ""
-  if file is some(source) {
-    bytes = reading_input(() => io.reader_or_stdin(source.path()).read_all())
-    text = decode(bytes) + "\n"
-  }
-
-  text.add(moves.join("\n"))
-  start = opening_for(text, options)
-  notation.play_written(start, text)
 }
 
 fn print_text(text: Str) {
@@ -188,17 +160,7 @@ fn read_save(save: cli.File?) -> List<u8>? {
 
 fn resume(plan: Plan, saved: List<u8>?) -> (Sides?, History) {
   bytes = saved else return (none, History.new(Game.new(plan)))
-  saved_game.read(plan, decode(bytes)) catch e {
-    fail match e {
-      saved_game.OtherGame(_) =>
-        Stop(:bad_input, "--save: the file's first line isn't {saved_game.heading(plan)}")
-      saved_game.UnknownContestant(unknown) => Stop(
-        :bad_input,
-        "--save: each side has to be person, boss, clerk or intern: {unknown.line}",
-      )
-      notation.BadMove(bad) => Stop(:bad_move, bad.message())
-    }
-  }
+  read_to_resume(plan, bytes)
 }
 
 // Stops if anyone else has changed the file. One that was deleted has no moves to lose, so it's
@@ -303,7 +265,7 @@ fn run(options: Options) {
   match options.command {
     :play(moves, play) => {
       out = replay_path(play.out)
-      history = read_game(options, play.file, moves)
+      history = read_to_review(options, play.file, moves)
       if play.file is some(source) { refuse_to_overwrite(source.path(), out) }
       present(history, options.positions, out)
     }
@@ -314,7 +276,7 @@ fn run(options: Options) {
       present(history, options.positions, replay_path(setup.out))
     }
     :solve(moves, solve) =>
-      print_solution(read_game(options, solve.file, moves).now, options.positions)
+      print_solution(read_to_review(options, solve.file, moves).now, options.positions)
     :buildings => {
       _ = options.chosen_plan()  // Every command refuses a bad --plan.
       list_buildings()
