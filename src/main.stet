@@ -1,13 +1,14 @@
 // The command line. This is the only module that reads or writes anything.
 import cli
 import file_changes { Snapshot }
-import file_details
 import io
 import system
-import unix { FileInfo }
 import ./board
 import ./building { Office, Plan }
 import ./command/options { Options, Versus, replay_path }
+import ./command/replay_file {
+  check_place_before_play, refuse_to_overwrite_moves, refuse_to_overwrite_save, save_replay,
+}
 import ./command/stopping { Stop, reading_input }
 import ./command/written_games { read_to_resume, read_to_review }
 import ./commentary
@@ -16,7 +17,6 @@ import ./hints
 import ./history { History, Turn }
 import ./notation
 import ./players
-import ./replay/replay
 import ./review { Review }
 import ./saved_game
 import ./solver { Capacity, Solver }
@@ -39,33 +39,6 @@ fn print_text(text: Str) {
 }
 
 fn complain(message: Str) { Log.line("clerks: {system.unquoted_line(message)}") }
-
-// Standard input counts too, since it may be redirected from a file. Only a regular file can be
-// lost, so a terminal may be both the input and the output.
-fn refuse_to_overwrite(moves: Path?, out: Path) {
-  source: Path = moves else "/dev/stdin"
-  is_at_risk = reading_input(() => io.stat(source)?.kind == :file and io.is_same_file(source, out))
-  if is_at_risk {
-    fail Stop(:bad_input, "the replay would overwrite the file of moves")
-  }
-}
-
-data Abandoned {}
-
-// Begins to save the replay and then abandons it, which leaves any earlier one as it was.
-fn check_replay_can_be_saved(out: Path) {
-  if io.stat(out)?.kind == :pipe { return check_pipe_can_be_written(out) }
-  io.save_or_print(out, _ => fail Abandoned {}) catch Abandoned(_) {}
-}
-
-// Doesn't open the pipe, since that would wait for its reader, and closing it would end his input.
-fn check_pipe_can_be_written(pipe: Path) {
-  // One that has no name was handed to us already open, so its permissions needn't matter.
-  _ = io.real_path(pipe) catch io.Error { reason: :missing, .. } { return }
-  if FileInfo.check_access(pipe, :write) is :failed(reason) { fail io.error(pipe, reason) }
-}
-
-fn save_replay(review: Review, out: Path) { io.save_or_print(out, add => add(replay.svg(review))) }
 
 // Saves the replay before it prints, so that a closed pipe can't lose it.
 fn present(take history: History, capacity: Capacity, out: Path) {
@@ -125,32 +98,9 @@ spec fn is_same_save(one: SaveFile?, other: SaveFile?) -> Bool {
   one?.path == other?.path and one?.plan == other?.plan and one?.sides == other?.sides
 }
 
-// Neither file need exist yet, and either name may be a link to where the other will be.
-fn is_one_file(save: Path, out: Path) -> Bool {
-  if io.stat(save) is some(found) {
-    if found.kind is not :file { return io.is_same_file(save, out) }
-
-    // It's held open, or another run could replace it, and a new replay be given its identity.
-    file = io.open(save)
-    return io.stat(out) is some(target) and file.stat().is_same_file(target)
-  }
-
-  // Names are only compared if there's nothing else to go by, since a pipe may not have one.
-  if io.stat(out) is not none { return false }
-  (one, other) = (file_details.resolve_link(save), file_details.resolve_link(out))
-  io.is_within(one, other) and io.is_within(other, one)
-}
-
-fn refuse_to_overwrite_save(save: cli.File?, out: Path) {
-  file = save else return
-  if is_one_file(file.path(), out) {
-    fail Stop(:bad_input, "the replay would overwrite the saved game")
-  }
-}
-
 // Returns none if there's no game to resume.
-fn read_save(save: cli.File?) -> List<u8>? {
-  path = (try save).path()
+fn read_save(save_path: Path?) -> List<u8>? {
+  path = try save_path
   found = try io.stat(path)
 
   // A pipe or a device can't keep a game, and reading one may never end.
@@ -203,11 +153,11 @@ fn make_move(edit history: History, move: Move, edit save: SaveFile?) {
 }
 
 // A game that was typed can't just be run again, so its review is printed even without a replay.
-fn present_versus(review: Review, save: cli.File?, out: Path) {
+fn present_versus(review: Review, save_path: Path?, out: Path) {
   transcript = commentary.reviewed_transcript(review)
   {
     // Some clashes only show once the file exists, as on a disk that ignores letter case.
-    refuse_to_overwrite_save(save, out)
+    refuse_to_overwrite_save(save_path, out)
     save_replay(review, out)
   } catch e {
     show(transcript)
@@ -218,15 +168,13 @@ fn present_versus(review: Review, save: cli.File?, out: Path) {
 }
 
 fn play_versus(plan: Plan, setup: Versus, capacity: Capacity) {
-  out = replay_path(setup.out)
-  refuse_to_overwrite_save(setup.save, out)
-  check_replay_can_be_saved(out)
-  refuse_to_overwrite(none, out)
+  (out, save_path) = (replay_path(setup.out), setup.save_path())
+  check_place_before_play(out, save_path)
 
-  saved = read_save(setup.save)
+  saved = read_save(save_path)
   (saved_sides, resumed) = resume(plan, saved)
   sides = setup.choose_sides(saved_sides else usual_sides)
-  var save = setup.save.map(file => SaveFile { path: file.path(), plan, sides, last_seen: saved })
+  var save = save_path.map(path => SaveFile { path, plan, sides, last_seen: saved })
   var history = resumed
   has_new_sides = saved_sides is some(earlier) and earlier != sides
   if has_new_sides or not history.now.is_over() { keep(history, edit save) }
@@ -252,7 +200,7 @@ fn play_versus(plan: Plan, setup: Versus, capacity: Capacity) {
   }
 
   show("\n")
-  present_versus(Review.new(history, capacity), setup.save, out)
+  present_versus(Review.new(history, capacity), save_path, out)
 }
 
 fn list_buildings() {
@@ -266,7 +214,7 @@ fn run(options: Options) {
     :play(moves, play) => {
       out = replay_path(play.out)
       history = read_to_review(options, play.file, moves)
-      if play.file is some(source) { refuse_to_overwrite(source.path(), out) }
+      if play.file is some(source) { refuse_to_overwrite_moves(source.path(), out) }
       present(history, options.positions, out)
     }
     :versus(setup) => play_versus(options.chosen_plan(), setup, options.positions)

@@ -87,6 +87,8 @@ pub fn replay_path(out: cli.File?) -> Path {
   if out is some(file) { file.path() } else { "replay.svg" }
 }
 
+pub fn Versus.save_path(self) -> Path? { @save?.path() }
+
 pub fn Versus.choose_sides(self, earlier: Sides) -> Sides {
   sides = Sides { pink: @pink else earlier.pink, cyan: @cyan else earlier.cyan }
   if sides.pink is :person or sides.cyan is :person { return sides }
