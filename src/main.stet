@@ -1,16 +1,17 @@
-// The command line. This is the only module that reads or writes anything.
+// Runs the command that's asked for. Only this module and src/command/ read or write anything.
 import cli
 import file_changes { Snapshot }
 import io
-import system
 import ./board
 import ./building { Office, Plan }
 import ./command/options { Options, Versus, replay_path }
+import ./command/printing { complain, print_text, show }
 import ./command/replay_file {
   check_place_before_play, refuse_to_overwrite_moves, refuse_to_overwrite_save, save_replay,
 }
+import ./command/save_file { SaveFile, has_seen, is_same_save, keep, read_save, resume }
 import ./command/stopping { Stop, reading_input }
-import ./command/written_games { read_to_resume, read_to_review }
+import ./command/written_games { read_to_review }
 import ./commentary
 import ./game { Game, Move }
 import ./hints
@@ -18,7 +19,6 @@ import ./history { History, Turn }
 import ./notation
 import ./players
 import ./review { Review }
-import ./saved_game
 import ./solver { Capacity, Solver }
 import ./versus { Sides, usual_sides }
 
@@ -27,18 +27,6 @@ claim never uses files except [files.read, io.save_or_print, Snapshot.replace_if
 
 // What it holds has to be the game that this run resumed, or one that this run saved.
 claim before Snapshot.replace_if_unchanged(expected, _, _, _) { has_seen(expected.bytes) }
-
-spec fn has_seen(contents: List<u8>?) -> Bool {
-  contents is none
-    or (any resume(_, saved) returned _ { saved == contents })
-    or any Snapshot.replace_if_unchanged(_, _, written, _) returned _ { contents == written }
-}
-
-fn print_text(text: Str) {
-  for line in text.lines() { Console.print(line) }
-}
-
-fn complain(message: Str) { Log.line("clerks: {system.unquoted_line(message)}") }
 
 // Saves the replay before it prints, so that a closed pipe can't lose it.
 fn present(take history: History, capacity: Capacity, out: Path) {
@@ -55,12 +43,6 @@ fn print_solution(game: Game, capacity: Capacity) {
 
   Console.print("With perfect play from here:")
   print_text(commentary.transcript(line))
-}
-
-// Prints at once, even into a pipe, since a wait for a person or for the solver may follow.
-fn show(text: Str) {
-  print_text(text)
-  if Stdout.flush() is :failed(_) { fail Stop(:lost_output, "output was lost") }
 }
 
 type Choice = move(Move) | undo(turns_kept: Size) | quit
@@ -87,68 +69,18 @@ fn ask(history: History, sides: Sides, capacity: Capacity, edit input: io.Reader
   }
 }
 
-data SaveFile {
-  path: Path,
-  plan: Plan,
-  sides: Sides,
-  last_seen: List<u8>?,  // what this run last read from it or wrote to it
-}
-
-spec fn is_same_save(one: SaveFile?, other: SaveFile?) -> Bool {
-  one?.path == other?.path and one?.plan == other?.plan and one?.sides == other?.sides
-}
-
-// Returns none if there's no game to resume.
-fn read_save(save_path: Path?) -> List<u8>? {
-  path = try save_path
-  found = try io.stat(path)
-
-  // A pipe or a device can't keep a game, and reading one may never end.
-  if found.kind is not :file { fail io.error(path, :not_file) }
-  io.read(path)
-}
-
-fn resume(plan: Plan, saved: List<u8>?) -> (Sides?, History) {
-  bytes = saved else return (none, History.new(Game.new(plan)))
-  read_to_resume(plan, bytes)
-}
-
-// Stops if anyone else has changed the file. One that was deleted has no moves to lose, so it's
-// made again.
-fn keep(history: History, edit save: SaveFile?) {
-  claim if succeeds and old save is some(file) {
-    last Snapshot.replace_if_unchanged(_, path, bytes, _) returned _
-      and path == file.path
-      and bytes == saved_game.write(file.plan, file.sides, history).bytes
-  }
-
-  edit file = save else return
-  bytes = saved_game.write(file.plan, file.sides, history).into_bytes()
-  {
-    expected = if io.stat(file.path) is none { none } else { copy file.last_seen }
-    Snapshot { bytes: expected }.replace_if_unchanged(file.path, bytes)
-  } catch io.Error { reason: :changed, .. } {
-    fail Stop(
-      :cannot_save,
-      "--save: another run or program has changed the saved game, so resume it to go on",
-    )
-  }
-
-  file.last_seen = bytes
-}
-
 // Saves the move before it prints it, so that an interruption can't lose one that was seen.
-fn make_move(edit history: History, move: Move, edit save: SaveFile?) {
+fn make_move(edit history: History, move: Move, edit save_file: SaveFile?) {
   require history.now.allows(move)
   claim before show(_) {
     last keep(kept, file) returned _
-      and is_same_save(file, old save)
+      and is_same_save(file, old save_file)
       and kept.turns == (old history).turns + [Turn { before: (old history).now, move }]
   }
 
   turn = Turn { before: history.now, move }
   history.play(move)
-  keep(history, edit save)
+  keep(history, edit save_file)
   show(commentary.transcript_line(turn))
 }
 
@@ -174,14 +106,14 @@ fn play_versus(plan: Plan, setup: Versus, capacity: Capacity) {
   saved = read_save(save_path)
   (saved_sides, resumed) = resume(plan, saved)
   sides = setup.choose_sides(saved_sides else usual_sides)
-  var save = save_path.map(path => SaveFile { path, plan, sides, last_seen: saved })
+  var save_file = save_path.map(path => SaveFile { path, plan, sides, last_seen: saved })
   var history = resumed
   has_new_sides = saved_sides is some(earlier) and earlier != sides
-  if has_new_sides or not history.now.is_over() { keep(history, edit save) }
+  if has_new_sides or not history.now.is_over() { keep(history, edit save_file) }
 
   var input = io.stdin()
   while not history.now.is_over() {
-    invariant if save is some(file) { has_seen(file.last_seen) }
+    invariant if save_file is some(file) { has_seen(file.last_seen) }
 
     choice: Choice = match sides.of(history.now.mover()).computer {
       some(player) => :move(players.reply(player, history, setup.seed, capacity))
@@ -190,10 +122,10 @@ fn play_versus(plan: Plan, setup: Versus, capacity: Capacity) {
 
     match choice {
       // allow(slow-guard): it checks once a turn that the move is legal.
-      :move(move) => make_move(edit history, move, edit save)
+      :move(move) => make_move(edit history, move, edit save_file)
       :undo(turns_kept) => {
         history.rewind(turns_kept)
-        keep(history, edit save)
+        keep(history, edit save_file)
       }
       :quit => break
     }
