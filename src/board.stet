@@ -87,7 +87,12 @@ pub fn draw(game: Game) -> Text {
   }
 
   score = "Pink {game.seated(:pink)}, Cyan {game.seated(:cyan)}"
-  period = if game.turns_to_closing() > 0 { " of {game.building.closing}" } else { ", overtime" }
+  period = if game.is_next_move_in_overtime() {
+    ", overtime"
+  } else {
+    " of {game.building.closing}"
+  }
+
   leader = if game.building.has_overtime and game.is_level() { "Nobody" } else { game.leader.title }
   text.add("Turn {game.turn + 1}{period}. {score}. {leader} leads.\n")
   choices = moves(game).map(notation.write_move).join(" ")

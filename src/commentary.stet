@@ -50,7 +50,7 @@ pub fn describe_result(game: Game) -> Text {
   winner = game.winner() else return "Unfinished, with {game.mover().title} to move."
   won = game.seated(winner)
   lost = game.seated(winner.rival())
-  when = if game.turns_to_closing() < 0 {
+  when = if game.was_last_move_in_overtime() {
     " in overtime"
   } else if won == game.building.team_size {
     ""

@@ -160,8 +160,13 @@ pub fn Game.mover(self) -> Team {
 // The most turns that the game could still take.
 pub fn Game.turns_left(self) -> Int { @building.last_turn() - @turn }
 
-// This is negative in overtime.
+// This is negative after closing time.
 pub fn Game.turns_to_closing(self) -> Int { Int(@building.closing) - @turn }
+
+// The closing turn itself isn't in overtime. So just after it, if the game plays on, the next move
+// is in overtime but the last one wasn't.
+pub fn Game.is_next_move_in_overtime(self) -> Bool { @turns_to_closing() <= 0 and not @is_over() }
+pub fn Game.was_last_move_in_overtime(self) -> Bool { @turns_to_closing() < 0 }
 
 pub fn Game.seated(self, team: Team) -> Int { count_seated(@roster, team) }
 pub fn Game.is_level(self) -> Bool { @seated(:pink) == @seated(:cyan) }

@@ -54,6 +54,16 @@ test "with overtime, only a level game plays on, and the next clerk to sit down 
   expect played("ppcc/_^/_^", moves, 4, has_overtime: true).winner() is none
 }
 
+test "overtime begins after the closing turn, and only if the game plays on" {
+  moves = [up(0), down(1), off(0)]
+  games = [1, 2, 3].map(turns => played("ppcc/_^/_^", moves[..turns], 2, has_overtime: true))
+  expect games.map(game => game.is_next_move_in_overtime()) == [false, true, false]
+  expect games.map(game => game.was_last_move_in_overtime()) == [false, false, true]
+
+  closed = played("ppcc/_^/_^", moves[..2], 2)
+  expect not closed.is_next_move_in_overtime() and not closed.was_last_move_in_overtime()
+}
+
 test "in overtime, a clerk who is squeezed out at a desk wins for his own team" {
   moves = [up(2), down(1), up(0), off(1), off(2), down(3), down(2), down(1)]
   game = played(Office.annex.drawing, moves[..7], 6, has_overtime: true)

@@ -90,12 +90,12 @@ fn time_of_day(game: Game) -> Text {
 
 fn clock(game: Game) -> Html {
   left = game.turns_to_closing()
-  note = if left > 0 {
-    "{left.with_noun("turn", "turns")} to closing"
-  } else if left == 0 and game.is_over() {
+  note = if game.is_next_move_in_overtime() or game.was_last_move_in_overtime() {
+    "overtime"
+  } else if left == 0 {
     "closing time"
   } else {
-    "overtime"
+    "{left.with_noun("turn", "turns")} to closing"
   }
 
   Html.join([
