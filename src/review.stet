@@ -15,7 +15,7 @@ pub type Judgment =
 pub type Review {
   pub readonly history: History,
   pub readonly judgments: List<Judgment>,
-  outlook: Team?,  // who has a won game after the last move, if that's known
+  final_favorite: Team?,  // who has a won game after the last move, if that's known
 }
   claim @judgments.size == @history.turns.size
   claim every i in 0..@judgments.size { is_fair(@history.turns[i], @judgments[i]) }
@@ -25,8 +25,8 @@ pub type Review {
     if @judgments[i] is :unknown { @judgments[i - 1] is :unknown }
   }
 
-  claim if @outlook is some(team) { team == rightful_winner(@history.now) }
-  claim if @judgments.last() is some(last) and last is not :unknown { @outlook is not none }
+  claim if @final_favorite is some(team) { team == rightful_winner(@history.now) }
+  claim if @judgments.last() is some(last) and last is not :unknown { @final_favorite is not none }
 
 spec fn is_fair(turn: Turn, judgment: Judgment) -> Bool {
   match judgment {
@@ -74,7 +74,10 @@ pub fn Review.new(take history: History, capacity: Capacity) -> Review {
     earlier_positions_lead_to_later(history, k, history.turns.size)
   }
 
-  last = solver.verdict(history.now) catch _ { return Review { history, judgments, outlook: none } }
+  last = solver.verdict(history.now) catch _ {
+    return Review { history, judgments, final_favorite: none }
+  }
+
   for i, turn in reverse history.turns {
     invariant every k in 0..history.turns.size { (judgments[k] is :unknown) == (k < i) }
     invariant every earlier in history.turns[..i] {
@@ -88,7 +91,7 @@ pub fn Review.new(take history: History, capacity: Capacity) -> Review {
     judgments[i] = judge(edit solver, turn) catch _ { break }
   }
 
-  Review { history, judgments, outlook: last.winner }
+  Review { history, judgments, final_favorite: last.winner }
 }
 
 // Returns who had a won game after this many turns, if that's known.
@@ -101,7 +104,7 @@ pub fn Review.favorite(self, turns: Size) -> Team? {
 
   claim if result is some(team) { team == rightful_winner(position_after(@history, turns)) }
 
-  if turns == @judgments.size { return @outlook }
+  if turns == @judgments.size { return @final_favorite }
   match @judgments[turns] {
     :unknown => none
     :stands(team) => team
