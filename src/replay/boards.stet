@@ -108,9 +108,8 @@ fn clock(game: Game) -> Html {
 fn move_list(review: Review, timing: Schedule) -> List<Html> {
   var rows = List<Html>()
   for i, turn in review.history.turns {
-    y = 184 + 28 * (i % rows_per_page)
-    next_page = (i / rows_per_page + 1) * rows_per_page
-    to = if timing.turns.get(next_page) is some(span) { span.from } else { timing.length }
+    Slot { row, to } = slot_for(i, rows_per_page, timing.turns, timing.length)
+    y = 184 + 28 * row
     move = placed(right_x - 104, y, move_row(turn))
     rows.push(shown([Span { from: timing.turns[i].from, to }], timing.length, move))
 
@@ -122,6 +121,16 @@ fn move_list(review: Review, timing: Schedule) -> List<Html> {
   }
 
   rows
+}
+
+// The row of its page that a move is listed on, and the time at which that page is turned.
+pub data Slot { row: Int, to: Int }
+
+// A page stays up until the first move of the next page begins, and the last one until the end.
+pub fn slot_for(move_index: Int, page_size: Int, turns: [Span], end: Int) -> Slot {
+  row = move_index % page_size
+  first_of_next_page = move_index - row + page_size
+  Slot { row, to: turns.get(first_of_next_page)?.from else end }
 }
 
 pub fn move_row(turn: Turn) -> Html {

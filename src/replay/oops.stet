@@ -3,7 +3,7 @@
 import markup
 import ../commentary
 import ../notation
-import ./boards { caption }
+import ./boards { Slot, caption, slot_for }
 import ./layout
 import ./lettering { sign }
 import ./neon { gas_of, label, lit, placed }
@@ -91,10 +91,9 @@ fn line_moves(blunder: Blunder, length: Int) -> List<Html> {
       shown([span], length, caption(gas, "In the puddle, {commentary.describe_turn(turn)}"))
     )
 
-    next_page = (i / rows_per_page + 1) * rows_per_page
-    to = if blunder.line_turns.get(next_page) is some(next) { next.from } else { blunder.end }
-    row = placed(right_x - 60, 876 + 30 * (i % rows_per_page), boards.move_row(turn))
-    parts.push(shown([Span { from: span.from, to }], length, row))
+    Slot { row, to } = slot_for(i, rows_per_page, blunder.line_turns, blunder.end)
+    move = placed(right_x - 60, 876 + 30 * row, boards.move_row(turn))
+    parts.push(shown([Span { from: span.from, to }], length, move))
   }
 
   parts
