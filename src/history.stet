@@ -19,7 +19,7 @@ pub type History {
 pub fn History.new(start: Game) -> History { History { start, turns: [], now: start } }
 
 pub fn History.play(edit self, move: Move) {
-  require @now.allows(move)
+  proved require @now.allows(move)
 
   turn = Turn { before: @now, move }
   @now = turn.after()
