@@ -1,14 +1,10 @@
 import random
-import ./building { Closing, Plan }
+import ./building { Closing }
 import ./model { Model, any_drawing }
-
-fn drawn(drawing: Str, moves: Str) -> List<Text> {
-  game = notation.play_written(Game.new(Plan.parse(drawing, 24)), moves).now
-  draw(game).lines().map(line => Text(line))
-}
+import ./sample_games { opening, played }
 
 test "riders are listed earliest first, and those who wait alphabetically" {
-  expect drawn("pc/ppcc^/_/_^/_^", "bob-down xan-up abe-up") == [
+  expect draw(played("pc/ppcc^/_/_^/_^", 24, "bob-down xan-up abe-up").now).lines() == [
     "Floor  Up         Down       Desk  Ceiling  Waiting",
     "5      -          -          free  free     -",
     "4      Xan        -          free  free     -",
@@ -21,7 +17,7 @@ test "riders are listed earliest first, and those who wait alphabetically" {
 }
 
 test "anyone who is upside down is marked, and a tie's leader is whoever got there first" {
-  expect drawn("_^/_/pc^/pc", "bob-up xan-down abe-down xan-off") == [
+  expect draw(played("_^/_/pc^/pc", 24, "bob-up xan-down abe-down xan-off").now).lines() == [
     "Floor  Up         Down       Desk  Ceiling  Waiting",
     "4      -          -          -     -        -",
     "3      -          -          -     Bob^     Wes",
@@ -39,7 +35,7 @@ test "on any plan, every board of a game is the model's" (
 ) {
   var rng = random.new(seed)
   drawing = any_drawing(edit rng)
-  var game = Game.new(Plan.parse(drawing, closing, has_overtime))
+  var game = opening(drawing, closing, has_overtime)
   var model = Model.new(drawing, closing, has_overtime)
   while rng.choice(model.moves()) is some(move) {
     expect draw(game) == model.board()

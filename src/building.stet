@@ -112,7 +112,3 @@ pub table Office | drawing: Str             | closing: Closing {
   headquarters   | "pc/ppcc^/_/_^/_^"       | 24
   skyscraper     | "pc/ppcc^/pc/_/_^/_^/_^" | 48
 }
-
-pub fn Office.plan(self) -> Plan {
-  Plan.parse(@drawing, @closing) catch _ { panic("a built-in plan is valid") }
-}

@@ -37,4 +37,7 @@ test "a bad plan is refused" {
   expect Plan.parse("p/c_^", 9) fails :start_at_desk
 }
 
-test "every built-in plan is valid" { expect each(Office.all).plan().building.top >= 3 }
+test "every built-in plan is valid" {
+  office = each(Office.all)
+  expect Plan.parse(office.drawing, office.closing).building.top >= 3
+}

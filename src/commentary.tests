@@ -1,14 +1,11 @@
 import random
-import ./building { Closing, Plan }
+import ./building { Closing }
 import ./game { Move }
 import ./model { Model, any_drawing }
-
-fn played(drawing: Str, moves: Str, closing: Closing = 40) -> History {
-  notation.play_written(Game.new(Plan.parse(drawing, closing)), moves)
-}
+import ./sample_games { opening, played, random_game, reviewed }
 
 test "a transcript tells of crossings, squeezes and arrivals" {
-  history = played("_^/_/pc^/pc", "bob-up xan-down abe-down xan-off abe-off")
+  history = played("_^/_/pc^/pc", 40, "bob-up xan-down abe-down xan-off abe-off")
   expect transcript(history).lines() == [
     " 1. Pink  bob-up    Bob steps on, going up. Bob goes over the top.",
     " 2. Cyan  xan-down  Xan steps on, going down.",
@@ -20,7 +17,7 @@ test "a transcript tells of crossings, squeezes and arrivals" {
 }
 
 test "two riders cross together, and one gets off where there's no desk for him" {
-  together = played("_^/_^/pc/pc", "abe-up xan-up abe-off")
+  together = played("_^/_^/pc/pc", 40, "abe-up xan-up abe-off")
   expect describe_turn(together.turns[1]) == "Xan steps on, going up. Abe and Xan go over the top."
   expect describe_turn(together.turns[2]) == "Abe steps off on 4, upside down."
   expect describe_result(together.now) == "Unfinished, with Cyan to move."
@@ -29,7 +26,7 @@ test "two riders cross together, and one gets off where there's no desk for him"
 test "a result at closing time says how it was decided" {
   moves = ["abe-up", "wes-down", "abe-off", "wes-off"]
   results = [2, 3, 4].map(turns => {
-    describe_result(played("ppcc/_^/_^", moves[..turns].join(" "), Closing(turns)).now)
+    describe_result(played("ppcc/_^/_^", Closing(turns), moves[..turns].join(" ")).now)
   })
 
   expect results == [
@@ -73,7 +70,7 @@ fn retold(before: Model, move: Move) -> Text {
 test "on any plan, a transcript tells what happened in the model" (closing: Closing, seed: u32) {
   var rng = random.new(seed)
   drawing = any_drawing(edit rng)
-  var history = History.new(Game.new(Plan.parse(drawing, closing)))
+  var history = History.new(opening(drawing, closing))
   var model = Model.new(drawing, closing), told = List<Text>()
   while rng.choice(model.moves()) is some(move) {
     told.push(
@@ -96,8 +93,7 @@ test "a reviewed transcript blames each blunderer under his move, and admits wha
 ) {
   var rng = random.new(seed)
   (drawing, closing) = (any_drawing(edit rng, 5, 3), rng.between(1, 14))
-  var history = History.new(Game.new(Plan.parse(drawing, Closing(closing))))
-  while rng.choice(history.now.moves()) is some(move) { history.play(move) }
+  history = random_game(opening(drawing, Closing(closing)), edit rng)
   review = Review.new(history, [1, 30, 10_000][rng.below(3)])
 
   var expected = List<Text>(), unjudged = 0
@@ -119,6 +115,6 @@ test "a reviewed transcript blames each blunderer under his move, and admits wha
 }
 
 test "a single move that can't be judged is reported" {
-  expect describe_unjudged(Review.new(played("pc//_^", "abe-down"), 1))
+  expect describe_unjudged(reviewed("pc//_^", 40, "abe-down", capacity: 1))
     == "Move 1 was too hard to judge."
 }

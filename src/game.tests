@@ -1,38 +1,45 @@
 import random
 import ./building { Closing, Office }
 import ./model { Model, any_drawing }
+import ./sample_games { opening }
 
 fn up(clerk: ClerkId) -> Move { Move { clerk, step: :on(:up) } }
 fn down(clerk: ClerkId) -> Move { Move { clerk, step: :on(:down) } }
 fn off(clerk: ClerkId) -> Move { Move { clerk, step: :off } }
 
-fn played(drawing: Str, moves: [Move], closing: Closing = 40, has_overtime: Bool = false) -> Game {
-  var game = Game.new(Plan.parse(drawing, closing, has_overtime))
+fn game_after(
+  drawing: Str,
+  moves: [Move],
+  closing: Closing = 40,
+  has_overtime: Bool = false,
+) -> Game {
+  var game = opening(drawing, closing, has_overtime)
   for move in moves { game = game.after(move) }
   game
 }
 
 test "over the top flips a rider, and under the bottom doesn't" {
-  game = played("_^/pc", [up(0)])
+  game = game_after("_^/pc", [up(0)])
   expect game.roster[0] == Clerk { floor: 1, place: :cabin(:down), is_upside_down: true }
-  expect played("pc/_^", [down(0)]).roster[0] == Clerk { floor: 0, place: :cabin(:up) }
+  expect game_after("pc/_^", [down(0)]).roster[0] == Clerk { floor: 0, place: :cabin(:up) }
 }
 
 test "a clerk sits only at a desk that's his way up" {
-  expect played("pc//_^", [up(0), up(1), off(0)]).winner() == :pink
-  expect played("pc/_/^", [up(0), up(1), off(0)]).roster[0] == Clerk { floor: 2, place: :landing }
-  expect played("^/pc/_", [up(0), up(1), off(0)]).roster[0]
+  expect game_after("pc//_^", [up(0), up(1), off(0)]).winner() == :pink
+  expect game_after("pc/_/^", [up(0), up(1), off(0)]).roster[0]
+    == Clerk { floor: 2, place: :landing }
+  expect game_after("^/pc/_", [up(0), up(1), off(0)]).roster[0]
     == Clerk { floor: 2, place: :landing, is_upside_down: true }
 }
 
 test "a desk that's taken seats nobody else" {
-  game = played("ppcc//_^/_^", [up(0), up(1), off(0), off(1)])
+  game = game_after("ppcc//_^/_^", [up(0), up(1), off(0), off(1)])
   expect game.roster[0].place == :desk and game.roster[1] == Clerk { floor: 2, place: :landing }
 }
 
 test "a third rider ejects the earliest, who may land at a desk" {
   // Clerk 2 crosses the top, clerk 3 joins him there, and clerk 0 squeezes in a floor below.
-  pair = played("_^/_/pc^/pc", [up(2), down(3)])
+  pair = game_after("_^/_/pc^/pc", [up(2), down(3)])
   expect pair.ejected_by(down(0)) == 2 and pair.ejected_by(up(0)) is none
   squeezed = pair.after(down(0))
   expect squeezed.roster[2] == Clerk { floor: 2, place: :desk, is_upside_down: true }
@@ -41,32 +48,32 @@ test "a third rider ejects the earliest, who may land at a desk" {
 }
 
 test "at closing time, a tie goes to whoever got there first" {
-  expect played("ppcc/_^/_^", [up(0), up(1)], closing: 2).winner() == :cyan
-  level = played("ppcc/_^/_^", [up(0), down(1), off(0), off(1)], closing: 4)
+  expect game_after("ppcc/_^/_^", [up(0), up(1)], closing: 2).winner() == :cyan
+  level = game_after("ppcc/_^/_^", [up(0), down(1), off(0), off(1)], closing: 4)
   expect level.seated(:pink) == 1 and level.seated(:cyan) == 1 and level.winner() == :pink
 }
 
 test "with overtime, only a level game plays on, and the next clerk to sit down ends it" {
   moves = [up(0), down(1), off(0), off(1), up(2), up(3)]
-  expect played("ppcc/_^/_^", moves[..3], 3, has_overtime: true).winner() == :pink
-  expect played("ppcc/_^/_^", moves[..2], 2, has_overtime: true).winner() is none
-  expect played("ppcc/_^/_^", moves[..3], 2, has_overtime: true).foul(off(1)) == :game_over
-  expect played("ppcc/_^/_^", moves, 4, has_overtime: true).winner() is none
+  expect game_after("ppcc/_^/_^", moves[..3], 3, has_overtime: true).winner() == :pink
+  expect game_after("ppcc/_^/_^", moves[..2], 2, has_overtime: true).winner() is none
+  expect game_after("ppcc/_^/_^", moves[..3], 2, has_overtime: true).foul(off(1)) == :game_over
+  expect game_after("ppcc/_^/_^", moves, 4, has_overtime: true).winner() is none
 }
 
 test "overtime begins after the closing turn, and only if the game plays on" {
   moves = [up(0), down(1), off(0)]
-  games = [1, 2, 3].map(turns => played("ppcc/_^/_^", moves[..turns], 2, has_overtime: true))
+  games = [1, 2, 3].map(turns => game_after("ppcc/_^/_^", moves[..turns], 2, has_overtime: true))
   expect games.map(game => game.is_next_move_in_overtime()) == [false, true, false]
   expect games.map(game => game.was_last_move_in_overtime()) == [false, false, true]
 
-  closed = played("ppcc/_^/_^", moves[..2], 2)
+  closed = game_after("ppcc/_^/_^", moves[..2], 2)
   expect not closed.is_next_move_in_overtime() and not closed.was_last_move_in_overtime()
 }
 
 test "in overtime, a clerk who is squeezed out at a desk wins for his own team" {
   moves = [up(2), down(1), up(0), off(1), off(2), down(3), down(2), down(1)]
-  game = played(Office.annex.drawing, moves[..7], 6, has_overtime: true)
+  game = game_after(Office.annex.drawing, moves[..7], 6, has_overtime: true)
   expect game.mover() == :cyan and game.ejected_by(down(1)) == 0
   expect game.after(down(1)).winner() == :pink
 }
@@ -79,25 +86,25 @@ fn dawdling(turns: Int) -> List<Move> {
 test "an overtime in which nobody sits down ends after 288 turns, by the usual tie-break" {
   closing = Closing(each(1, 4, 63, 64, 96))
   moves = dawdling(Int(closing) + 288)
-  expect played("pc//_^", moves[..moves.size - 1], closing, has_overtime: true).winner() is none
-  expect played("pc//_^", moves, closing, has_overtime: true).winner() == :cyan
+  expect game_after("pc//_^", moves[..moves.size - 1], closing, has_overtime: true).winner() is none
+  expect game_after("pc//_^", moves, closing, has_overtime: true).winner() == :cyan
 }
 
 test "at the end of overtime, a tie goes to whoever got there first, unless someone sits down" {
   one_each = [up(2), up(3), off(2), off(3)]
-  level = played("pc/p/c^/_/_^", one_each + dawdling(288), 4, has_overtime: true)
+  level = game_after("pc/p/c^/_/_^", one_each + dawdling(288), 4, has_overtime: true)
   expect level.seated(:cyan) == 1 and level.winner() == :pink
 
   just_in_time = dawdling(288) + [up(0), up(1), off(0)]
-  expect played("pc//_^", just_in_time, 3, has_overtime: true).winner() == :pink
+  expect game_after("pc//_^", just_in_time, 3, has_overtime: true).winner() == :pink
 }
 
 test "each foul has its reason" {
-  game = played("ppcc/_^/_^", [up(0), up(1)])
+  game = game_after("ppcc/_^/_^", [up(0), up(1)])
   expect game.foul(up(4)) == :absent and game.foul(up(3)) == :out_of_turn
   expect game.foul(up(0)) == :riding and game.foul(off(2)) == :not_riding
   expect game.after(off(0)).after(up(3)).foul(up(0)) == :seated
-  expect played("pc/_^", [up(0)], closing: 1).foul(up(1)) == :game_over
+  expect game_after("pc/_^", [up(0)], closing: 1).foul(up(1)) == :game_over
 }
 
 // Compares two positions, and asks the game about every move that can be written, legal or not.
@@ -123,7 +130,7 @@ fn play_against_model(
   edit rng: random.Rng,
   has_overtime: Bool = false,
 ) -> Int {
-  var game = Game.new(Plan.parse(drawing, closing, has_overtime))
+  var game = opening(drawing, closing, has_overtime)
   var model = Model.new(drawing, closing, has_overtime)
   var squeezes = 0
   expect_same(game, model)
@@ -185,6 +192,6 @@ test "every game on the smallest plans matches the model" {
     ("_^/ppcc^/_", 7),
     ("_/_^/ppcc^", 7),
   )
-  game = Game.new(Plan.parse(drawing, Closing(closing)))
+  game = opening(drawing, Closing(closing))
   expect_same_from_here(game, Model.new(drawing, closing))
 }

@@ -1,6 +1,7 @@
 import random
-import ./building { Closing, Office, Plan }
+import ./building { Closing }
 import ./model { Model, any_drawing }
+import ./sample_games { annex, opening }
 import ./solver { model_verdict }
 
 fn model_advice(model: Model) -> Text {
@@ -17,7 +18,7 @@ fn model_advice(model: Model) -> Text {
 test "on any plan, a hint agrees with minimax on the model, or else says nothing" (seed: u32) {
   var rng = random.new(seed)
   (drawing, closing) = (any_drawing(edit rng, 5), rng.between(1, 16))
-  var game = Game.new(Plan.parse(drawing, Closing(closing))), model = Model.new(drawing, closing)
+  var game = opening(drawing, Closing(closing)), model = Model.new(drawing, closing)
   while rng.choice(model.moves()) is some(move) {
     // With one clerk a side there are so few moves that minimax can see the whole game.
     if game.turns_left() <= 4 or model.clerk_count() == 2 {
@@ -31,7 +32,7 @@ test "on any plan, a hint agrees with minimax on the model, or else says nothing
 }
 
 test "one move that's out of reach hides the others" {
-  game = Game.new(Office.annex.plan())
+  game = annex()
   var solver = Solver.new(200)
   expect solver.verdict(game.after(board.moves(game)[0])).last_turn == 8
   expect advice(game, 200) == "Too hard to judge.\n"

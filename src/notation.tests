@@ -1,6 +1,4 @@
-import ./building { Office }
-
-fn annex() -> Game { Game.new(Office.annex.plan()) }
+import ./sample_games { annex }
 
 test "a written move reads back the same" (move: Move) {
   expect read_move(write_move(move)) == move

@@ -1,14 +1,10 @@
 import random
-import ./building { Office, Plan }
-import ./game { Game }
+import ./building { Office }
 import ./notation
-
-fn reviewed(drawing: Str, moves: Str, capacity: Capacity = 100_000) -> Review {
-  Review.new(notation.play_written(Game.new(Plan.parse(drawing, 12)), moves), capacity)
-}
+import ./sample_games { annex, random_game, reviewed }
 
 test "taking the wrong shaft throws away a win" {
-  review = reviewed("pc//_^", "abe-down wes-up abe-off wes-off")
+  review = reviewed("pc//_^", 12, "abe-down wes-up abe-off wes-off")
   [:oops(line), second, third, fourth] =
     review.judgments else panic("the first move is the blunder")
   expect notation.write_moves(line) == "abe-up wes-up abe-off"
@@ -16,20 +12,19 @@ test "taking the wrong shaft throws away a win" {
 }
 
 test "a bad move in a game that's already lost isn't an OOPS" {
-  expect reviewed("pc//_^", "abe-up wes-down abe-off").judgments
+  expect reviewed("pc//_^", 12, "abe-up wes-down abe-off").judgments
     == List.filled(3, Judgment.stands(:pink))
 }
 
 test "what the solver can't reach is left unjudged, and the ending is still judged" {
   moves = "abe-up wes-up bob-up xan-up abe-off wes-off bob-off xan-off"
-  review = reviewed(Office.annex.drawing, moves, capacity: 60)
+  review = reviewed(Office.annex.drawing, 12, moves, capacity: 60)
   expect review.judgments.first() == :unknown and review.judgments.last() != :unknown
 }
 
 test "in the annex every move is judged, and the winner changes only at an OOPS" (seed: u32) {
-  var history = History.new(Game.new(Plan.parse(Office.annex.drawing, 14))), rng = random.new(seed)
-  while rng.choice(history.now.moves()) is some(move) { history.play(move) }
-
+  var rng = random.new(seed)
+  history = random_game(annex(closing: 14), edit rng)
   review = Review.new(history, 1_000_000)
   var favorite = Team.pink
   expect review.favorite(0) == favorite

@@ -1,7 +1,7 @@
 import random
-import ./building { Closing, Office, Plan }
+import ./building { Closing, Office }
 import ./model { Model, any_drawing }
-import ./notation
+import ./sample_games { annex, opening, played }
 
 // Plain minimax, with no memory and no cutoffs.
 fn plain_verdict(game: Game) -> Verdict {
@@ -13,7 +13,7 @@ fn plain_verdict(game: Game) -> Verdict {
 }
 
 test "it agrees with plain minimax all through a game" (office: Office, seed: u32) {
-  var game = Game.new(Plan.parse(office.drawing, 10)), rng = random.new(seed)
+  var game = opening(office.drawing, 10), rng = random.new(seed)
   var solver = Solver.new(100_000)
   while rng.choice(game.moves()) is some(move) {
     game = game.after(move)
@@ -26,7 +26,7 @@ test "it agrees with plain minimax all through a game" (office: Office, seed: u3
 }
 
 test "it agrees with plain minimax on whole games" {
-  game = Game.new(Plan.parse(each("c/ppc^/_/_^", "_^/_/c^/ppc", "pc/_^", "_/^/pc"), each(1, 9, 10)))
+  game = opening(each("c/ppc^/_/_^", "_^/_/c^/ppc", "pc/_^", "_/^/pc"), each(1, 9, 10))
   var solver = Solver.new(100_000)
   expect solver.verdict(game) == plain_verdict(game)
 }
@@ -43,7 +43,7 @@ pub fn model_verdict(model: Model) -> Verdict {
 test "on any plan, it agrees with minimax on the model" (seed: u32) {
   var rng = random.new(seed), solver = Solver.new(100_000)
   (drawing, closing) = (any_drawing(edit rng, 5), rng.between(1, 16))
-  var game = Game.new(Plan.parse(drawing, Closing(closing))), model = Model.new(drawing, closing)
+  var game = opening(drawing, Closing(closing)), model = Model.new(drawing, closing)
   while rng.choice(model.moves()) is some(move) {
     // With one clerk a side there are so few moves that minimax can see the whole game.
     if game.turns_left() <= 4 or model.clerk_count() == 2 {
@@ -73,7 +73,7 @@ fn expect_quickest_win(model: Model, verdict: Verdict) {
 test "with overtime, it finds the model's quickest win" (seed: u32) {
   var rng = random.new(seed), solver = Solver.new(100_000)
   (drawing, closing) = (any_drawing(edit rng, 5, 2), rng.between(1, 8))
-  var game = Game.new(Plan.parse(drawing, Closing(closing), has_overtime: true))
+  var game = opening(drawing, Closing(closing), has_overtime: true)
   var model = Model.new(drawing, closing, has_overtime: true)
   while rng.choice(model.moves()) is some(move) {
     verdict = solver.verdict(game)
@@ -87,7 +87,7 @@ test "with overtime, it finds the model's quickest win" (seed: u32) {
 
 test "it's right all through the longest overtime, and knows when that ends" {
   var solver = Solver.new(100_000)
-  var game = Game.new(Plan.parse("pc////_^", 96, has_overtime: true))
+  var game = opening("pc////_^", 96, has_overtime: true)
   var model = Model.new("pc////_^", 96, has_overtime: true)
   for turn in 0..384 {
     expect_quickest_win(model, solver.verdict(game))
@@ -100,23 +100,23 @@ test "it's right all through the longest overtime, and knows when that ends" {
 
 test "perfect play in the annex includes a squeeze" {
   var solver = Solver.new(100_000)
-  line = solver.best_line(Game.new(Office.annex.plan()))
+  line = solver.best_line(annex())
   expect line.now.winner() == :pink and line.now.turn == 13
   expect line.turns.any(turn => turn.before.ejected_by(turn.move) is not none)
 }
 
 test "a search that doesn't fit fails, and the solver still works afterward" {
   var solver = Solver.new(50)
-  expect solver.verdict(Game.new(Office.annex.plan())) fails OutOfReach {}
-  nearly_won = notation.play_written(Game.new(Plan.parse("pc//_^", 9)), "abe-up wes-up").now
+  expect solver.verdict(annex()) fails OutOfReach {}
+  nearly_won = played("pc//_^", 9, "abe-up wes-up").now
   expect solver.verdict(nearly_won) == Verdict { winner: :pink, last_turn: 3 }
 }
 
 test "earlier questions don't crowd out one that fits" {
-  start = Game.new(Office.annex.plan())
+  start = annex()
   var roomy = Solver.new(100_000)
   verdict = roomy.verdict(start)
   var tight = Solver.new(roomy.known.size + 100)
-  _ = tight.verdict(Game.new(Plan.parse("_^/_/c^/ppc", 20)))
+  _ = tight.verdict(opening("_^/_/c^/ppc", 20))
   expect tight.verdict(start) == verdict
 }

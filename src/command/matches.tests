@@ -1,11 +1,10 @@
 // `match`, in which the computer plays both sides.
 import server/scenarios { CommandResult, read_file, run_command }
-import ../building { Office, Plan }
 import ../commentary
-import ../game { Game }
 import ../players { play_match }
 import ../replay/replay
 import ../review { Review }
+import ../sample_games { annex }
 import ./simulated { with_tool }
 
 test "a match's moves give the same transcript when they're played as written" with scenarios {
@@ -19,7 +18,7 @@ test "a match's moves give the same transcript when they're played as written" w
 
 test "match prints and saves the game that its options ask for" with scenarios {
   with_tool(() => {
-    start = Game.new(Plan.parse(Office.annex.drawing, 15))
+    start = annex(closing: 15)
     for (seed, positions) in [(7, 100_000), (8, 300)] {
       options = "--seed {seed} --positions {positions} --pink boss --cyan intern -o m.svg"
       result = run_command("match -b annex --closing 15 {options}")

@@ -1,14 +1,15 @@
 // Random sessions of `versus`, whose output has to follow from just the moves that stand.
 import random
 import server/scenarios { read_file, run_command }
-import ../building { Closing, Plan }
+import ../building { Closing }
 import ../commentary
-import ../game { Game, Move }
+import ../game { Move }
 import ../hints
 import ../history { History, Turn }
 import ../model { Model, any_drawing }
 import ../notation
 import ../players { Player }
+import ../sample_games { opening }
 import ./simulated { saved_moves, with_tool }
 
 // What a session should print. It remembers only the options and the moves that stand, and works
@@ -30,7 +31,7 @@ fn Expected.building(self) -> Text {
 }
 
 fn Expected.history(self) -> History {
-  var history = History.new(Game.new(Plan.parse(@drawing, Closing(@closing), @has_overtime)))
+  var history = History.new(opening(@drawing, Closing(@closing), @has_overtime))
   for move in @moves { history.play(move) }
   history
 }

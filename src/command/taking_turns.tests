@@ -1,11 +1,10 @@
 // Playing `versus`: typed moves, hints, undo and the computer's replies.
 import server/scenarios { becomes_true, read_file, run_command, start_command }
-import ../building { Plan }
 import ../commentary
-import ../game { Game }
 import ../history { History }
 import ../notation
 import ../players { Player }
+import ../sample_games { annex }
 import ./simulated { with_tool }
 
 const two_people = "versus --plan pc//_^ --cyan person"
@@ -63,7 +62,7 @@ test "everything is shown before it waits, and a finished game doesn't wait" wit
 
 // Plays the first legal move for the person, and returns what he typed and the whole game.
 fn rehearse(computer: Player, computer_turn: Int, seed: u64, positions: Int) -> (Text, History) {
-  var history = History.new(Game.new(Plan.parse("c/ppc^/_/_^", 14))), typed = ""
+  var history = History.new(annex(closing: 14)), typed = ""
   while history.now.moves().first() is some(first) {
     if history.turns.size % 2 == computer_turn {
       history.play(players.reply(computer, history, seed, positions))

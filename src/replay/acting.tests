@@ -1,7 +1,7 @@
-import ../building { Office, Plan }
-import ../notation
+import ../building { Office }
 import ../players
 import ../review { Review }
+import ../sample_games { opening, reviewed }
 import ./schedule { Schedule }
 
 fn expect_to_see(game: Game, actors: [Acting], at: Int) {
@@ -23,7 +23,7 @@ test "the tower shows the game, and the puddle shows each winning line" (
   office: Office,
   seed: u64,
 ) {
-  start = Game.new(office.plan())
+  start = opening(office.drawing, office.closing)
   review = Review.new(players.play_match(start, :intern, :intern, seed, 1), 500)
   timing = Schedule.new(review)
   (tower, puddle) = (cast(start, timing.tower), cast(start, timing.puddle))
@@ -51,10 +51,8 @@ test "the tower shows the game, and the puddle shows each winning line" (
 }
 
 test "a squeezed rider tumbles to his desk, and cheers when his side wins" {
-  start = Game.new(Plan.parse("_^/_/pc^/pc", 20))
-  history = notation.play_written(start, "bob-up xan-down abe-down xan-off abe-off")
-  timing = Schedule.new(Review.new(history, 1))
-  bob = Acting.new(start, 2, timing.tower)
+  review = reviewed("_^/_/pc^/pc", 20, "bob-up xan-down abe-down xan-off abe-off", capacity: 1)
+  bob = Acting.new(review.history.start, 2, Schedule.new(review).tower)
   expect bob.poses.map(((_, pose)) => pose)
     == [:stand, :walk, :ride, :tumble, :ride, :tumble, :work, :cheer]
 }

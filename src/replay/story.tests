@@ -1,13 +1,14 @@
 // Checks that a replay shows the game that was played. What a spectator sees in the SVG is compared
 // with a storyboard that's made by playing the same moves on the model of the rules.
 import random
-import ../building { Closing, Office, Plan }
+import ../building { Closing, Office }
 import ../commentary
-import ../game { Game, Move, Team }
+import ../game { Move, Team }
 import ../history { History, Turn }
 import ../model { Model, any_drawing }
 import ../notation
 import ../review { Review }
+import ../sample_games { opening, played, random_game, reviewed }
 import ./replay
 import ./schedule { Schedule, advance_end, step_end }
 import ./spectator { Desk, Figure, Setting, Stage, View, watch, watch_closely }
@@ -64,9 +65,9 @@ fn storyboard(start: Model, review: Review) -> List<Scene> {
   for i, turn in review.history.turns {
     before = scenes[scenes.size - 1].tower
     after = before.after(turn.move)
-    played = Scene { caption: commentary.describe_turn(turn), tower: after, puddle: after }
-    scenes.push(played)
-    if review.judgments[i] is :oops(line) { scenes += digression(played, before, turn, line) }
+    real = Scene { caption: commentary.describe_turn(turn), tower: after, puddle: after }
+    scenes.push(real)
+    if review.judgments[i] is :oops(line) { scenes += digression(real, before, turn, line) }
   }
 
   result = commentary.describe_result(review.history.now)
@@ -77,12 +78,12 @@ fn storyboard(start: Model, review: Review) -> List<Scene> {
 }
 
 // The tower waits, while the puddle goes back a move and plays the winning line.
-fn digression(played: Scene, before: Model, blunder: Turn, line: History) -> List<Scene> {
-  move = "move {played.tower.turns}, {notation.write_move(blunder.move)}"
+fn digression(real: Scene, before: Model, blunder: Turn, line: History) -> List<Scene> {
+  move = "move {real.tower.turns}, {notation.write_move(blunder.move)}"
   caption = "{before.mover().title} throws away a won game with {move}."
   team = before.mover()
   var scene = Scene {
-    ..played,
+    ..real,
     caption,
     puddle: before,
     banners: ["OOPS"],
@@ -107,7 +108,7 @@ fn digression(played: Scene, before: Model, blunder: Turn, line: History) -> Lis
   expect scene.puddle.winner() == team
   scene.puddle_left.push(wins(team))
   scene.caption = "In the puddle, {commentary.describe_result(line.now)}"
-  scenes + [scene, Scene { ..played, caption: "" }]
+  scenes + [scene, Scene { ..real, caption: "" }]
 }
 
 fn wins(team: Team) -> Text { "{team.name}:{team.name.upper_ascii()} WINS" }
@@ -183,10 +184,6 @@ fn expect_faithful(drawing: Str, review: Review) {
   for i, view in views { expect_to_see(view, scenes[i], drawing, review) }
 }
 
-fn reviewed(drawing: Str, closing: Closing, moves: Str, capacity: Int = 100_000) -> Review {
-  Review.new(notation.play_written(Game.new(Plan.parse(drawing, closing)), moves), capacity)
-}
-
 test "a replay shows a written game" {
   (drawing, closing, moves) = each(
     ("pc//_^", 12, ""),
@@ -206,21 +203,15 @@ test "a replay shows overtime, but only in a game that was level at closing time
     ("ppcc/_^/_^", 4, "abe-up wes-down abe-off wes-off"),  // it stops at five, unfinished
     ("pc//_^", 1, "abe-down wes-up abe-off wes-off"),      // the puddle goes into overtime too
   )
-  start = Game.new(Plan.parse(drawing, Closing(closing), has_overtime: true))
-  expect_faithful(drawing, Review.new(notation.play_written(start, moves), 100_000))
-}
-
-fn random_review(drawing: Str, closing: Closing, capacity: Int, edit rng: random.Rng) -> Review {
-  var history = History.new(Game.new(Plan.parse(drawing, closing)))
-  while rng.choice(history.now.moves()) is some(move) { history.play(move) }
-  Review.new(history, capacity)
+  history = played(drawing, Closing(closing), moves, has_overtime: true)
+  expect_faithful(drawing, Review.new(history, 100_000))
 }
 
 test "a replay shows a random game, on any plan" (seed: u32) {
   var rng = random.new(seed)
   drawing = any_drawing(edit rng)
   closing = Closing(rng.between(1, 14))
-  expect_faithful(drawing, random_review(drawing, closing, 2000, edit rng))
+  expect_faithful(drawing, Review.new(random_game(opening(drawing, closing), edit rng), 2000))
 }
 
 // Both sides blunder. The game needs two pages of moves, and so does its first winning line.
@@ -240,7 +231,7 @@ test "a replay shows a long game, with blunders by both sides" {
 test "a replay shows the largest plan" {
   var rng = random.new(3)
   drawing = "ppppcccc/////_^/_^/_^/_^"
-  expect_faithful(drawing, random_review(drawing, 40, 2000, edit rng))
+  expect_faithful(drawing, Review.new(random_game(opening(drawing, 40), edit rng), 2000))
 }
 
 test "riders stay inside their cabins while the loop advances" {
