@@ -1,7 +1,7 @@
 import random
 import ./building { Closing }
 import ./game { Move }
-import ./model { Model, any_drawing }
+import ./model { Model, any_drawing, names }
 import ./sample_games { opening, played, random_game, reviewed }
 
 test "a transcript tells of crossings, squeezes and arrivals" {
@@ -35,8 +35,6 @@ test "a result at closing time says how it was decided" {
     "Pink wins 1-1 at closing time, for getting there first.",
   ]
 }
-
-const names: List<Text> = ["Abe", "Wes", "Bob", "Xan", "Cal", "Yul", "Dov", "Zed"]
 
 // What a turn should say, going by the model.
 fn retold(before: Model, move: Move) -> Text {

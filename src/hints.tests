@@ -2,12 +2,11 @@ import random
 import ./building { Closing }
 import ./model { Model, any_drawing }
 import ./sample_games { annex, opening }
-import ./solver { model_verdict }
 
 fn model_advice(model: Model) -> Text {
   var text = ""
   for (word, move) in model.written_moves() {
-    verdict = model_verdict(model.after(move))
+    verdict = model.after(move).verdict()
     outcome = if verdict.winner == model.mover() { "wins" } else { "loses" }
     text.add("{word.pad_end(10)}{outcome} on turn {verdict.last_turn}\n")
   }

@@ -3,6 +3,10 @@
 import random
 import ./building { Floor }
 import ./game { Clerk, ClerkId, Move, Place, Step, Team }
+import ./solver { Verdict }
+
+// The clerks, by number. This repeats the list in notation.stet, so that a slip there shows.
+pub const names: List<Text> = ["Abe", "Wes", "Bob", "Xan", "Cal", "Yul", "Dov", "Zed"]
 
 // It keeps a ring of cabins, each with a queue of riders. The ring starts at the bottom of the up
 // shaft.
@@ -138,7 +142,14 @@ pub fn Model.winner(self) -> Team? {
   if @sat_down.last() is some(last) and last % 2 == 1 { :pink } else { :cyan }
 }
 
-const names: List<Text> = ["Abe", "Wes", "Bob", "Xan", "Cal", "Yul", "Dov", "Zed"]
+// How the game ends with perfect play, by plain minimax. It shares only its type with the solver's.
+pub fn Model.verdict(self) -> Verdict {
+  if @winner() is some(winner) { return Verdict { winner, last_turn: @turns } }
+  verdicts = @moves().map(move => @after(move).verdict())
+  quickest_win = verdicts.filter(v => v.winner == @mover()).min_by(v => v.last_turn)
+  if quickest_win is some(verdict) { return verdict }
+  verdicts.max_by(v => v.last_turn) else panic("there's a move")
+}
 
 // The legal moves as they're written, by name, up before down.
 pub fn Model.written_moves(self) -> List<(Text, Move)> {

@@ -31,15 +31,6 @@ test "it agrees with plain minimax on whole games" {
   expect solver.verdict(game) == plain_verdict(game)
 }
 
-// The same, but by the model's rules, so that it has nothing in common with the solver.
-pub fn model_verdict(model: Model) -> Verdict {
-  if model.winner() is some(winner) { return Verdict { winner, last_turn: model.turns } }
-  verdicts = model.moves().map(move => model_verdict(model.after(move)))
-  quickest_win = verdicts.filter(v => v.winner == model.mover()).min_by(v => v.last_turn)
-  if quickest_win is some(verdict) { return verdict }
-  verdicts.max_by(v => v.last_turn) else panic("there's a move")
-}
-
 test "on any plan, it agrees with minimax on the model" (seed: u32) {
   var rng = random.new(seed), solver = Solver.new(100_000)
   (drawing, closing) = (any_drawing(edit rng, 5), rng.between(1, 16))
@@ -47,7 +38,7 @@ test "on any plan, it agrees with minimax on the model" (seed: u32) {
   while rng.choice(model.moves()) is some(move) {
     // With one clerk a side there are so few moves that minimax can see the whole game.
     if game.turns_left() <= 4 or model.clerk_count() == 2 {
-      expect solver.verdict(game) == model_verdict(model)
+      expect solver.verdict(game) == model.verdict()
     }
 
     (game, model) = (game.after(move), model.after(move))

@@ -5,7 +5,7 @@ import ../building { Closing, Office }
 import ../commentary
 import ../game { Move, Team }
 import ../history { History, Turn }
-import ../model { Model, any_drawing }
+import ../model { Model, any_drawing, names }
 import ../notation
 import ../review { Review }
 import ../sample_games { opening, played, random_game, reviewed }
@@ -13,8 +13,6 @@ import ./replay
 import ./schedule { Schedule, advance_end, step_end }
 import ./spectator { Desk, Figure, Setting, Stage, View, watch, watch_closely }
 import ./viewer { Picture }
-
-const names: List<Text> = ["Abe", "Wes", "Bob", "Xan", "Cal", "Yul", "Dov", "Zed"]
 
 fn stage_for(drawing: Str, model: Model) -> Stage {
   floors = drawing.split('/').list()
