@@ -2,6 +2,7 @@
 # The replay never replaces the file that its moves came from. This needs real redirections and
 # links, so it runs the built program, $PROGRAM, in an empty folder.
 set -eu
+. "$(dirname "$0")/failures.sh"
 
 # The moves are in a file with the replay's usual name, so that leaving out --out aims at them too.
 set_up() {
@@ -16,12 +17,6 @@ set_up() {
 
 play() { "$PROGRAM" play -b annex "$@"; }
 after_heading() { read -r _ && play "$@"; }
-
-failures=0
-fail() {
-  echo "$command: $1"
-  failures=$((failures + 1))
-}
 
 for source in 'play -f replay.svg' 'play -f link' 'play -f hard' 'play -f /dev/stdin < replay.svg' \
   'play -f - < replay.svg' 'play -f - < link' 'play -f - <> replay.svg' \
@@ -48,4 +43,4 @@ eval "$command" > /dev/null || fail "didn't play"
 command='cat original | play -f -'
 eval "$command" | grep -q wes-up || fail "didn't play"
 
-[ $failures = 0 ]
+expect_no_failures

@@ -2,6 +2,7 @@
 # `versus` sends its replay wherever `play` can, with or without --save. This needs real pipes and
 # redirections, so it runs the built program, $PROGRAM, in an empty folder.
 set -euo pipefail
+. "$(dirname "$0")/failures.sh"
 
 "$PROGRAM" play --plan pc//_^ abe-up -o expected.svg > /dev/null
 mkfifo pipe
@@ -9,12 +10,6 @@ ln -s pipe link
 
 versus() { echo abe-up | timeout 20 "$PROGRAM" versus --plan pc//_^ --cyan person $save "$@"; }
 read_pipe() { timeout 20 cat pipe > received; }
-
-failures=0
-fail() {
-  echo "$command: $1"
-  failures=$((failures + 1))
-}
 
 commands=(
   'versus -o received'
@@ -44,4 +39,4 @@ command='versus --save game.txt --out >(gzip > replay.svgz) && wait $!'
 eval "$command" > /dev/null && grep -qx abe-up game.txt || fail "didn't keep the game"
 gzip -d < replay.svgz | cmp -s - expected.svg || fail "didn't send the replay"
 
-[ $failures = 0 ]
+expect_no_failures

@@ -1,6 +1,7 @@
 #!/bin/sh
 # Runs the built program, $PROGRAM, in an empty folder.
 set -eu
+. "$(dirname "$0")/solver_reach.sh"
 
 "$PROGRAM" buildings | grep -q headquarters
 
@@ -18,20 +19,7 @@ cmp replay.svg written.svg
 { head -n 10 moves.txt; sed -n 's/.*had a win: //p' match.txt; } > better.txt
 "$PROGRAM" play -f better.txt | grep -qx 'Pink wins 3-2.'
 
-# The two small buildings are within the solver's reach, however badly they're played.
 "$PROGRAM" solve | grep -qx 'Pink wins 3-1.'
-for building in annex headquarters; do
-  for seed in 1 2 3 4 5 6 7 8 9 10 11 12; do
-    "$PROGRAM" match -b $building --seed $seed --pink intern --cyan intern > out.txt
-    if grep 'too hard' out.txt; then exit 1; fi
-  done
-done
-
-# Headquarters has too many positions to count. Of all those in its first eight moves, these are
-# among the hardest to solve, led by the very hardest. A quarter of the default memory judges them.
-for moves in 'abe-down xan-down bob-down xan-off bob-off' 'cal-up yul-up abe-down' \
-  'abe-down yul-down cal-down yul-off cal-off' \
-  'cal-down yul-up cal-off wes-down cal-down wes-off cal-off yul-off'; do
-  "$PROGRAM" play --positions 1000000 $moves > out.txt
-  if grep 'too hard' out.txt; then exit 1; fi
-done
+expect_within_reach
+expect_hard_opening_judged abe-down yul-down cal-down yul-off cal-off
+expect_hard_opening_judged cal-down yul-up cal-off wes-down cal-down wes-off cal-off yul-off

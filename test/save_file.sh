@@ -2,14 +2,9 @@
 # The replay never replaces a saved game. This needs real links and redirections, so it runs the
 # built program, $PROGRAM, in an empty folder.
 set -eu
+. "$(dirname "$0")/failures.sh"
 
 versus() { "$PROGRAM" versus --plan pc//_^ --cyan person "$@"; }
-
-failures=0
-fail() {
-  echo "$command: $1"
-  failures=$((failures + 1))
-}
 
 refused() {
   command=$2
@@ -68,4 +63,4 @@ status=0
 [ $status = 2 ] && grep -qx abe-up game || fail "lost the game"
 grep -q '^Unfinished' printed || fail "lost the review"
 
-[ $failures = 0 ]
+expect_no_failures
