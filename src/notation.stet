@@ -65,10 +65,12 @@ pub Lines is Iterator {
   }
 }
 
+pub const byte_order_mark = "\u{feff}"
+
 // Plays moves that are separated by white space. A # begins a comment, which ends with its line.
 pub fn play_written(start: Game, text: Str) -> History {
   var history = History.new(start)
-  for line in lines(text) {
+  for line in lines(text.trim_prefix(byte_order_mark)) {
     for word in line.cut('#').0.words() { history.play(read_next_move(history, word)) }
   }
 

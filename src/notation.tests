@@ -21,6 +21,11 @@ test "a comment ends with its line, however lines end" {
   expect write_moves(play_written(annex(), written.join(ending))) == "abe-up wes-down abe-off"
 }
 
+test "one byte order mark before the moves is ignored" {
+  expect write_moves(play_written(annex(), "\u{feff}abe-up")) == "abe-up"
+  expect play_written(annex(), "\u{feff}\u{feff}abe-up") fails BadMove { number: 1, foul: none, .. }
+}
+
 test "a word that isn't a move is refused" {
   word = each("abe", "abe-", "-up", "ann-up", "abe-sideways", "abe-up-up", "é")
   expect play_written(annex(), word) fails BadMove { number: 1, foul: none, .. }

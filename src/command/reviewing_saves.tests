@@ -167,7 +167,13 @@ test "a first line that only begins as a save's does is refused" with scenarios 
 test "any other first line leaves the choice to the options" with scenarios {
   with_tool(() => {
     plain = run_command("play --plan pc//_^ abe-up")
-    for start in ["# my plan", "# --closing 1", "\n{heading}", "# from\n{heading}"] {
+    for start in [
+      "# my plan",
+      "# --closing 1",
+      "\n{heading}",
+      "# from\n{heading}",
+      "\u{feff}\u{feff}{heading}",
+    ] {
       expect run_command("play --plan pc//_^ -f -", input: "{start}\nabe-up\n") == plain
     }
   })

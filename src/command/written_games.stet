@@ -50,4 +50,4 @@ pub fn read_to_resume(plan: Plan, saved: [u8]) -> (Sides?, History) {
   (sides, notation.play_written(Game.new(plan), text))
 }
 
-fn decode(bytes: [u8]) -> Text { bytes.utf8_lossy().trim_prefix("\u{feff}") }
+fn decode(bytes: [u8]) -> Text { bytes.utf8_lossy().trim_prefix(notation.byte_order_mark) }
