@@ -21,6 +21,7 @@ pub fn History.new(start: Game) -> History { History { start, turns: [], now: st
 pub fn History.play(edit self, move: Move) {
   proved require @now.allows(move)
 
+  // allow(slow-guard): a Turn checks its move, which only loops over the eight clerks.
   turn = Turn { before: @now, move }
   @now = turn.after()
   @turns.push(turn)
