@@ -1,62 +1,29 @@
 # Clerks Over the Top
-A board game about a paternoster that turns clerks upside down. The command plays a game, prints it,
-and saves an animated replay: a neon tower in the rain. When someone throws away a won game, OOPS
-buzzes on, and the line that would have won is played out in the puddle.
+This is a board game about a paternoster, a lift whose cabins go round in an endless loop. A clerk who
+rides over the top comes out upside down, and luckily half the desks are bolted to the ceiling. Two
+players, Pink and Cyan, race to seat their clerks.
 
-Build it with `stet build`, run one of these, and open replay.svg in a browser.
+The program plays a game, finds each move that threw away a win, and saves an animated replay. Build
+it, and give it a game of four moves in a building of three floors:
 
-    tmp/main versus --building annex --save game.txt
-    tmp/main match --seed 5
-    tmp/main match --seed 2 --building annex --pink intern --cyan boss --out annex.svg
-    tmp/main play --plan 'pc//_^' abe-down wes-up abe-off wes-off
-    tmp/main solve bob-up wes-up abe-up
-    tmp/main buildings
+    $ stet build
+    $ tmp/main play --plan 'pc//_^' abe-down wes-up abe-off wes-off
+     1. Pink  abe-down  Abe steps on, going down.
+        OOPS! Pink had a win: abe-up wes-up abe-off
+     2. Cyan  wes-up    Wes steps on, going up.
+     3. Pink  abe-off   Abe steps off on 2.
+     4. Cyan  wes-off   Wes steps off at the desk on 3.
+    Cyan wins 1-0.
 
-- `versus` lets you play, against the computer or another person.
-- `match` has the computer play both sides. A `boss` plays the best move, a `clerk` moves at random
-  three times in ten, and an `intern` always does.
-- `play` takes written moves, from the command line or from `--file`, where # begins a comment. A
-  move is a clerk's name with `-up` or `-down` to step into that shaft, or `-off`. Pink has Abe, Bob,
-  Cal and Dov, and Cyan has Wes, Xan, Yul and Zed. The game needn't be finished.
-- `solve` prints perfect play from the position after any moves that you give it.
-
-It exits with 1 for a bad move, 2 for other bad input, 3 if the replay or the game can't be saved,
-and 4 if `solve` can't reach an answer.
-
-## Playing it yourself
-In `versus`, `--pink` and `--cyan` are each `person`, `boss`, `clerk` or `intern`, and at least one is
-a person. Unless you choose, you're Pink against a clerk, and `--seed` is 0. You see the board before
-each of your turns. `^` marks anyone who is upside down, and `-` means nobody, or no such desk.
-
-    Floor  Up         Down       Desk  Ceiling  Waiting
-    4      -          -          -     -        -
-    3      -          -          -     Bob^     Wes
-    2      -          -          Xan   -        -
-    1      -          Abe        free  free     -
-    Turn 5 of 24. Pink 1, Cyan 1. Pink leads.
-    Pink to move: abe-off (or hint, undo, quit)
-
-Type one move a line, or one of these:
-- `hint` says whether each move wins or loses with perfect play, and on which turn.
-- `undo` takes back a person's latest move, and everything after it. You can repeat it.
-- `quit` stops, as the end of input does. Like a finished game, it prints and saves what `play` would.
-
-If the replay can't be saved, `versus` exits with 3 before play begins. If that only happens at the
-end, it prints the whole review first.
-
-`--save FILE` keeps the game as you go, and resumes it if the file exists. Name the same building and
-closing time again, and any `--overtime`, as the file's first line gives them. Its second line names
-the sides, as in `# --pink person --cyan person`. Each is played as it says, unless you name that side,
-which is then saved too. The seed and `--positions` aren't saved.
-
-If you open one save twice, a run that has fallen behind stops with 3 at its next move or undo, and
-leaves the file alone. Start it again to catch up.
-
-`play --file` and `solve --file` read a save too, and take the plan, closing time and overtime from
-its first line. They exit with 2 if that line is damaged, or if an option that you give disagrees.
+Each player has one clerk on the ground floor, and the desks are on the top one. Abe would have got
+there first if he had gone up, so his move gets an OOPS. Now open replay.svg in a browser. It shows
+the game in a neon tower in the rain, and when OOPS buzzes on, the line that would have won is played
+out in the puddle.
 
 ## The rules
-1. Each floor has a cabin going up and a cabin going down. Pink moves first.
+1. Each floor has a cabin going up and a cabin going down. Pink moves first, and the players
+   alternate. Pink has Abe, Bob, Cal and Dov, and Cyan has Wes, Xan, Yul and Zed, or as many of them
+   as the building has.
 2. On your turn, step one of your clerks into a cabin on his floor, or out of his cabin. You can't
    pass. Then every cabin advances one stop.
 3. Riders who cross the top, from the up shaft to the down shaft, are turned over.
@@ -69,6 +36,25 @@ its first line. They exit with 2 if that line is damaged, or if an option that y
    for his own team, even if a rival squeezed him out. Every game must end, so if nobody has sat down
    after a whole day, which is 288 more turns, the tie is settled as in rule 6.
 
+A move is written as a clerk's name with `-up` or `-down`, to step into that shaft, or with `-off`.
+
+## The commands
+    tmp/main versus --building annex --save game.txt
+    tmp/main match --seed 2 --building annex --pink intern --cyan boss --out annex.svg
+    tmp/main play --file game.txt
+    tmp/main solve --building annex abe-up wes-up
+    tmp/main buildings
+
+- `versus` lets you play, against the computer or another person.
+- `match` has the computer play both sides, and the same seed plays the same match. A `boss` plays the
+  best move, a `clerk` moves at random three times in ten, and an `intern` always does.
+- `play` takes written moves from the command line or from `--file`, where # begins a comment. The
+  game needn't be finished.
+- `solve` prints perfect play from the position after any moves that you give it.
+- `buildings` lists the built-in buildings.
+
+The first three save their replay as replay.svg, unless `--out` names another file.
+
 ## Buildings
 | `--building` | Floors | Clerks each | Turns | The solver |
 |-|-|-|-|-|
@@ -80,10 +66,69 @@ Draw your own with `--plan`, from the ground up, with `/` between floors: `p` an
 is a desk and `^` is a ceiling desk. It can have 2 to 9 floors and 1 to 4 clerks a side. It closes
 after 32 turns, and `--closing` sets any building's limit, from 1 to 96.
 
-The solver remembers up to 4 million positions, in about 300 MB, which `--positions` changes. Where a
-position is beyond its reach, the computer players go by hunches. A game is judged from its end, so
-the last move that's beyond its reach and all those before it are reported as too hard to judge, and
-get no OOPS.
+The solver remembers up to 4 million positions, in about 300 MB, which `--positions` changes. A
+position is *small* if fewer unfinished positions can arise from it than that. The solver always
+answers for a small position, and often for larger ones.
+
+Where a position is beyond its reach, the solver says that it doesn't know, and the computer players
+go by hunches. A game is judged from its end, so the last move that's beyond its reach and all those
+before it are reported as too hard to judge, and get no OOPS.
+
+## Playing it yourself
+In `versus`, `--pink` and `--cyan` are each `person`, `boss`, `clerk` or `intern`, and at least one is
+a person. Unless you choose, you're Pink against a clerk, and `--seed` is 0. You see the board before
+each of your turns. `^` marks anyone who is upside down, and `-` means nobody, or no such desk. This
+is the annex after `abe-up xan-down abe-off wes-up bob-up xan-down bob-off`:
+
+    Floor  Up         Down       Desk  Ceiling  Waiting
+    4      -          Wes^       Abe   free     Bob
+    3      -          -          free  -        -
+    2      -          -          -     free     -
+    1      Xan        -          -     -        -
+    Turn 8 of 20. Pink 1, Cyan 0. Pink leads.
+    Cyan to move: wes-off xan-off (or hint, undo, quit)
+
+Type one move a line, or one of these:
+- `hint` says whether each move wins or loses with perfect play, and on which turn.
+- `undo` takes back a person's latest move, and everything after it. You can repeat it.
+- `quit` stops, as the end of input does. Like a finished game, it prints and saves what `play` would.
+
+If the replay can't be saved, `versus` exits with 3 before play begins. If that only happens at the
+end, it prints the whole review first.
+
+## Saved games
+`versus --save FILE` keeps the game as you go, and resumes it if the file exists. A save looks like
+this:
+
+    # --plan 'c/ppc^/_/_^' --closing 20
+    # --pink person --cyan clerk
+    abe-up
+    wes-up
+
+To resume, name the same building and closing time again, and any `--overtime`, as the first line
+gives them. Each side is played as the second line says, unless you name that side, which is then
+saved too. The seed and `--positions` aren't saved.
+
+If you open one save twice, a run that has fallen behind stops with 3 at its next move or undo, and
+leaves the file alone. Start it again to catch up.
+
+`play --file` and `solve --file` read a save too, and take the plan, closing time and overtime from
+its first line. They exit with 2 if that line is damaged, or if an option that you give disagrees.
+
+## Exit codes
+| Code | What happened |
+|-|-|
+| 0 | The command did its job, even if the game is unfinished. |
+| 1 | A move on the command line or in a file is bad. One that's typed into `versus` only gets a complaint. |
+| 2 | Some other input is bad or can't be read, or the replay would overwrite the moves or the saved game. |
+| 3 | The replay or the game can't be saved, or `versus` can't read its save or print as it plays. |
+| 4 | `solve` can't reach an answer. |
+| 101 | Any other output can't be printed, as when it goes to a full disk, or the program met a bug of its own. |
+| 102 | Memory ran out. |
+| 141 | The output went to a pipe that was closed, as by `head`. |
+
+There's one exception. `play --file` exits with 2, not 3, if it can't tell whether `--out` is the
+file of moves, as when that's a link to itself.
 
 ## What's proved
 These hold for every building and every game. src/rulebook.stet and the claims in src/game.stet state
@@ -111,8 +156,7 @@ the rules separately from the code that plays them.
   Each comes with the line that would have won. Once a move is judged, so is every later one.
 - A hint that's given covers every legal move, with the true winner and last turn for each.
 
-**When the solver is sure to answer.** Call a position *small* if fewer unfinished positions can arise
-from it than `--positions` allows. The solver often answers for larger ones too, but that isn't proved.
+**When the solver is sure to answer**
 - In a small position, the solver says who wins, there's a hint, a boss plays a best move, and
   whatever move is played gets judged.
 - In a `match` that's small from its start, a boss who starts with a won game wins it.
@@ -173,14 +217,21 @@ from it than `--positions` allows. The solver often answers for larger ones too,
   a seed repeats, that the SVG is well formed and that it never replaces the file of moves or a
   saved game.
 
-## As a library
-Only src/main.stet reads or writes anything.
+## The code
+The game is a library in src/ that reads and writes nothing. src/main.stet and src/command/ make it a
+command. `stet prove` checks the proofs, and `stet test --scripts` runs the tests.
 
 | In src/ | What it has |
 |-|-|
 | building, game, history | Floor plans, the rules, and a game with its moves |
 | solver, review | Perfect play, and the search for blunders |
 | notation, players | Written moves, computer players and seeded matches |
-| versus, board, hints, saved_game | Who plays and what undo takes back, the board, hints and the save file |
+| versus, board, hints, saved_game | Who plays and what undo takes back, the board, hints and a save's format |
 | commentary, replay/ | The transcript and the SVG |
 | rulebook, reach, small_games | Proofs about the rules, and about which games the solver can reach |
+| main | What each command does, and the claims about every file that the program writes |
+| command/options, stopping, printing | The command line, the exit codes and the output |
+| command/written_games, save_file, replay_file | Reading moves and saves, keeping a save, and saving a replay |
+| command/session | A run of `versus` |
+| command/*.tests | Tests of the whole command, in a file for each subject |
+| model.tests, sample_games.tests | A separate model of the rules, and games for tests to start from |
