@@ -103,7 +103,7 @@ this:
     # --plan 'c/ppc^/_/_^' --closing 20
     # --pink person --cyan clerk
     abe-up
-    wes-up
+    wes-down
 
 To resume, name the same building and closing time again, and any `--overtime`, as the first line
 gives them. Each side is played as the second line says, unless you name that side, which is then
